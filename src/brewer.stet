@@ -1,0 +1,59 @@
+// Handles one of the brewer's TCP connections, which loads schedules and asks for reports.
+import error
+import logging
+import net
+import server/listener
+import ./cellar { Refusal }
+import ./engine
+import ./request { Mistake, Request }
+
+const max_line_size = 4_096
+
+pub const options: listener.Options = listener.Options { idle_timeout: 10m, shutdown_timeout: 4s }
+
+pub fn handle_connection(edit connection: listener.Connection) {
+  loop {
+    connection.mark_idle()
+    line = connection.read_line(max_line_size)
+    reply = respond(request.parse(line)) catch e {
+      match e {
+        // The client may be speaking another protocol, so its later lines mustn't run as commands.
+        Mistake(:unknown_command) => return connection.send("ERR unknown_command\n")
+        Mistake(mistake) => "ERR {mistake.name}\n"
+        Refusal(refusal) => "ERR {refusal.name}\n"
+        error.Error(failure) => {
+          logging.error("a request failed", [("reason", "{failure}")])
+          if failure.had_no_effect() { "ERR try_later\n" } else { "ERR outcome_unknown\n" }
+        }
+      }
+    }
+
+    connection.send(reply)
+  }
+}
+
+fn respond(request: Request) -> Text {
+  match request {
+    :load(batch, controller, schedule) => {
+      engine.load(batch, controller, schedule)
+      logging.info("batch loaded", [("batch", "{batch}"), ("controller", "{controller}")])
+      "OK\n"
+    }
+    :status => listing(engine.status(), line => line)
+  }
+}
+
+fn listing<T>(items: [T], format: fn(T) -> Text) -> Text {
+  var reply = "OK {items.size}\n"
+  for item in items { reply.add("{format(item)}\n") }
+
+  reply
+}
+
+pub fn send_goodbye(socket: net.Conn, reason: listener.EndReason) {
+  match reason {
+    :full => _ = Net.write(socket, "ERR try_later\n")
+    :too_long => _ = Net.write(socket, "ERR line_too_long\n")
+    :draining | :idle | :stopped(_) | :closed | :aborted => {}
+  }
+}

@@ -1,0 +1,57 @@
+// Parses the lines that the brewer sends.
+import time
+import ./schedule { Schedule, Step }
+import ./units { MinimumTime, Name, RampRate, SpecificGravity, Tolerance, parse_temperature }
+
+pub type Request = load(batch: Name, controller: Name, schedule: Schedule) | status
+
+pub type Mistake =
+  | unknown_command
+  | bad_arguments
+  | bad_name
+  | bad_tolerance
+  | bad_temperature
+  | bad_step
+  | bad_minimum_time
+  | bad_ramp_rate
+
+pub fn parse(line: [u8]) -> Request fails Mistake {
+  text = line.utf8() else fail :unknown_command
+  words = text.words().list()
+  match words {
+    ["LOAD", batch, controller, tolerance, start, _, ..] =>
+      :load(parse_name(batch), parse_name(controller), parse_schedule(tolerance, start, words[5..]))
+    ["STATUS"] => :status
+    ["LOAD" | "STATUS", ..] => fail :bad_arguments
+    else => fail :unknown_command
+  }
+}
+
+fn parse_name(word: Str) -> Name fails Mistake { Name.of(word) else fail :bad_name }
+
+fn parse_schedule(tolerance: Str, start: Str, steps: [Str]) -> Schedule fails Mistake {
+  require steps.size >= 1
+
+  Schedule {
+    tolerance: parse_tolerance(tolerance) else fail :bad_tolerance,
+    start: parse_temperature(start) else fail :bad_temperature,
+    steps: steps.map(word => parse_step(word)),
+  }
+}
+
+// A step is written as in "primary,19,72h,0.5".
+fn parse_step(word: Str) -> Step fails Mistake {
+  [name, target, minimum_time, ramp_rate] = word.split(',').list()[..] else fail :bad_step
+  Step {
+    name: parse_name(name),
+    target: parse_temperature(target) else fail :bad_temperature,
+    minimum_time: parse_minimum_time(minimum_time) else fail :bad_minimum_time,
+    ramp_rate: parse_ramp_rate(ramp_rate) else fail :bad_ramp_rate,
+  }
+}
+
+fn parse_tolerance(word: Str) -> Tolerance? { Tolerance.of(try SpecificGravity.read(word)) }
+
+fn parse_minimum_time(word: Str) -> MinimumTime? { MinimumTime.of(try time.parse_duration(word)) }
+
+fn parse_ramp_rate(word: Str) -> RampRate? { RampRate.of(try units.Celsius.read(word)) }

@@ -1,0 +1,20 @@
+test "a schedule is read in full" {
+  primary = Step { name: "primary", target: 19, minimum_time: 72h, ramp_rate: 0.5 }
+  crash = Step { name: "crash", target: -1.5, minimum_time: 90m, ramp_rate: 2 }
+  expect parse("LOAD pale fv1 0.001 18 primary,19,3d,0.5 crash,-1.5,1h30m,2")
+    == :load("pale", "fv1", Schedule { tolerance: 0.001, start: 18, steps: [primary, crash] })
+}
+
+expect parse("") fails :unknown_command
+expect parse([0xff]) fails :unknown_command
+expect parse("STATUS pale") fails :bad_arguments
+expect parse("LOAD pale fv1 0.001 18") fails :bad_arguments
+expect parse("LOAD pale! fv1 0.001 18 rest,19,1h,1") fails :bad_name
+expect parse("LOAD pale {"x".repeat(33)} 0.001 18 rest,19,1h,1") fails :bad_name
+expect parse("LOAD pale fv1 -0.001 18 rest,19,1h,1") fails :bad_tolerance
+expect parse("LOAD pale fv1 0.001 warm rest,19,1h,1") fails :bad_temperature
+expect parse("LOAD pale fv1 0.001 18 rest,19,1h") fails :bad_step
+expect parse("LOAD pale fv1 0.001 18 rest,190,1h,1") fails :bad_temperature
+expect parse("LOAD pale fv1 0.001 18 rest,19,72,1") fails :bad_minimum_time
+expect parse("LOAD pale fv1 0.001 18 rest,19,-1h,1") fails :bad_minimum_time
+expect parse("LOAD pale fv1 0.001 18 rest,19,1h,0") fails :bad_ramp_rate

@@ -1,0 +1,21 @@
+// Names and quantities. Each one's range is part of its type, so it's checked where it comes in.
+
+pub type Name = Text where is_name(it)
+
+fn is_name(text: Str) -> Bool {
+  1 <= text.size <= 32 and text.bytes.all(c => c is 'a'..='z' | 'A'..='Z' | '0'..='9' | '-' | '_')
+}
+
+// Four places hold the sixteenths of a degree that common probes report.
+pub type Celsius = Decimal(4)
+pub type Temperature = Celsius where -50 <= it <= 150
+pub type RampRate = Celsius where 0 < it <= 200  // Per hour.
+
+pub type SpecificGravity = Decimal(4)
+pub type Tolerance = SpecificGravity where 0 <= it <= 0.7
+
+pub type MinimumTime = Duration where it >= 0s
+
+pub fn parse_temperature(text: Str) -> Temperature? { Temperature.of(try Celsius.read(text)) }
+
+pub fn format_celsius(degrees: Celsius) -> Text { degrees.text().without_trailing_zeros() }
