@@ -1,13 +1,20 @@
 // One batch, and the rules that take it through its schedule.
 import bytes { Bytes }
 import ./schedule { Schedule, Step }
-import ./units { Name, Temperature }
+import ./units { Gravity, Name, Sequence, Temperature }
+
+// That's 69 days at a reading a minute. After that the oldest go, since refusing new ones would
+// stall the schedule.
+const max_readings = 100_000
+
+pub data Reading { sequence: Sequence, temperature: Temperature, gravity: Gravity }
 
 pub type Batch {
   pub readonly name: Name,
   pub readonly schedule: Schedule,
   pub readonly step_index: Size = 0,
-  pub readonly target: Temperature,  // What its controller is told to hold.
+  pub readonly target: Temperature,                 // What its controller is told to hold.
+  pub readonly readings: Deque<Reading> = Deque(),  // Oldest first.
 } where step_index < schedule.steps.size
 
 pub Batch is Bytes
@@ -17,3 +24,8 @@ pub fn Batch.new(name: Name, schedule: Schedule) -> Batch {
 }
 
 pub fn Batch.step(self) -> read Step { @schedule.steps[@step_index] }
+
+pub fn Batch.accept(edit self, reading: Reading) {
+  if @readings.size >= max_readings { @readings.pop_front() }
+  @readings.push_back(reading)
+}

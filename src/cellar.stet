@@ -1,18 +1,26 @@
 // All that the server remembers.
 import bytes { Bytes }
-import ./batch { Batch }
+import ./batch { Batch, Reading }
 import ./schedule { Schedule }
-import ./units { Name }
+import ./units { Name, Sequence, Temperature }
 
 const max_batches = 64
 
 pub type Cellar {
   pub readonly batches: Map<Name, Batch> = Map(),  // By controller, so each has at most one.
+  pub readonly last_accepted: Map<Name, Sequence> = Map(),  // By controller.
 }
 
 pub Cellar is Bytes
 
+// Why the brewer can't do something.
 pub type Refusal = name_taken | controller_in_use | too_many_batches
+
+// Why a reading isn't accepted.
+pub type Rejection = no_batch | stale(batch: Name, last_accepted: Sequence, target: Temperature)
+
+// What came of a reading that was accepted.
+pub data Receipt { target: Temperature }
 
 pub fn Cellar.new() -> Cellar { Cellar {} }
 
@@ -29,4 +37,19 @@ pub fn Cellar.load(edit self, name: Name, controller: Name, schedule: Schedule) 
   if @batches.has(controller) { fail :controller_in_use }
   if @batches.size >= max_batches { fail :too_many_batches }
   @batches[controller] = Batch(name, schedule)
+}
+
+pub fn Cellar.check_reading(self, controller: Name, sequence: Sequence) fails Rejection {
+  batch = @batches.get(controller) else fail :no_batch
+  if @last_accepted.get(controller) is some(last) and sequence <= last {
+    fail :stale(batch.name, last, batch.target)
+  }
+}
+
+pub fn Cellar.record(edit self, controller: Name, reading: Reading) -> Receipt fails Rejection {
+  @check_reading(controller, reading.sequence)
+  @last_accepted[controller] = reading.sequence
+  edit batch = @batches[controller]
+  batch.accept(reading)
+  Receipt { target: batch.target }
 }

@@ -1,21 +1,34 @@
-// ferment --brewer-port PORT --data FOLDER
+// ferment --listen HOST:PORT --brewer-port PORT --data FOLDER
 //
 // Runs fermentation schedules. README.md describes the protocol.
 import cli
+import logging
 import net
 import system
+import tasks
 import server/config
 import server/listener
 import server/state_machine
 import ./brewer
+import ./controllers
 import ./engine { Engine }
 
 data Options is cli.Cli {
+  listen: net.Address,    // the UDP address where controllers send their readings
   brewer_port: net.Port,  // the TCP port where the brewer connects, from this machine only
   data: cli.File,         // the folder where batches are saved
 }
 
+fn serve_controllers(socket: net.Socket) {
+  controllers.serve(socket)
+  if not tasks.is_canceled() {
+    logging.error("the controllers' socket failed")
+    tasks.quit(1)
+  }
+}
+
 fn serve(options: Options) {
+  socket = net.listen_udp(options.listen.host, options.listen.port)
   has_listened = listener.serve(
     "127.0.0.1",
     options.brewer_port,
@@ -23,6 +36,7 @@ fn serve(options: Options) {
     _ => Console.line("ready"),
     connection => brewer.handle_connection(edit connection),
     brewer.send_goodbye,
+    background: () => serve_controllers(socket),
   )
   if not has_listened { fail config.exit_error(1, "can't listen for the brewer") }
 }

@@ -1,10 +1,12 @@
 // These tests run the real main on a simulated network, disk and clock.
 import tasks
-import server/scenarios { checkpoint, kill, power_loss, send_sigterm, start, write_bytes }
+import server/scenarios {
+  checkpoint, kill, power_loss, send_sigterm, start, udp_connect_to, write_bytes,
+}
 
 with scenarios
 
-const flags: List<Str> = ["--brewer-port", "8090", "--data", "data"]
+const flags: List<Str> = ["--listen", "127.0.0.1:8091", "--brewer-port", "8090", "--data", "data"]
 const load_pale = "LOAD pale fv1 0.001 18 primary,19,2h,0.5 rise,21,1h,2"
 
 fn with_server(scene: fn()) { scenarios.run(main, settings: flags, scene) }
@@ -14,6 +16,12 @@ fn ask(line: Str, connection: Str = "brewer") -> Text {
   reply = write_bytes(connection, "{line}\n", 1s).bytes().utf8_lossy()
   scenarios.close(connection)
   reply.trim_end()
+}
+
+// Sends a datagram, as a controller, and returns the reply or "".
+fn send(datagram: Str, socket: Str = "controller") -> Text {
+  udp_connect_to(socket, 8091)
+  write_bytes(socket, datagram, 1s).bytes().utf8_lossy().trim_end()
 }
 
 type Stop = sigterm | kill | power_loss
@@ -33,7 +41,8 @@ test "a loaded batch is reported, and outlasts a restart" {
     expect ask("STATUS") == "OK 0"
     expect ask(load_pale) == "OK"
     restart(each(Stop.all))
-    expect ask("STATUS") == "OK 1\npale controller=fv1 step=1/2 name=primary target=18 goal=19"
+    expect ask("STATUS")
+      == "OK 1\npale controller=fv1 step=1/2 name=primary target=18 goal=19 readings=0"
   })
 }
 
@@ -72,5 +81,68 @@ test "a shutdown doesn't wait for an idle connection" {
     since = checkpoint()
     send_sigterm()
     expect since.exit_codes() == [0] and checkpoint().at - since.at < 1000
+  })
+}
+
+// ## Readings
+
+test "a reading gets its own batch's target, and is reported" {
+  with_server(() => {
+    expect ask(load_pale) == "OK"
+    expect ask("LOAD lager fv2 0.001 9.5 primary,9.5,14d,1") == "OK"
+    expect send("READING fv2 7 10.0625 1.048") == "HOLD 7 9.5"
+    expect ask("STATUS").contains("readings=1 temperature=10.0625 gravity=1.0480")
+    expect send("READING fv1 0 17 1.05") == "HOLD 0 18"
+  })
+}
+
+test "a repeated or late reading changes nothing, and is logged" {
+  with_server(() => {
+    expect ask(load_pale) == "OK"
+    expect send("READING fv1 5 17 1.05") == "HOLD 5 18"
+    before = ask("STATUS")
+    restart(each(Stop.all))
+
+    since = checkpoint()
+    expect send("READING fv1 5 30 1.01") == "STALE 5 18 5"
+    expect send("READING fv1 4 30 1.01") == "STALE 4 18 5"
+    expect ask("STATUS") == before
+    expect since.was_logged(`reading rejected batch="pale" controller="fv1" reason="stale"`)
+    expect send("READING fv1 6 17 1.05").starts_with("HOLD 6 ")
+  })
+}
+
+test "of the copies of a reading that arrive at once, one is accepted" {
+  with_server(() => {
+    expect ask(load_pale) == "OK"
+    replies = simulate(only: [], () => {
+      tasks.map_index(3, i => send("READING fv1 1 17 1.05", "copy-{i}"))
+    })
+
+    expect replies.sorted() == ["HOLD 1 18", "STALE 1 18 1", "STALE 1 18 1"]
+    expect ask("STATUS").contains(" readings=1 ")
+  })
+}
+
+test "a reading with no batch or a broken probe is logged, and doesn't use up its number" {
+  with_server(() => {
+    since = checkpoint()
+    expect send("READING fv1 9 17 1.05") == "IDLE 9"
+    expect since.was_logged(`reading rejected controller="fv1" reason="no_batch"`)
+
+    expect ask(load_pale) == "OK"
+    expect send("READING fv1 9 17 0") == "ERR bad_gravity"
+    expect since.was_logged(`reading rejected batch="pale" controller="fv1" reason="bad_gravity"`)
+    expect send("READING fv1 9 17 1.05") == "HOLD 9 18"
+  })
+}
+
+test "a datagram that isn't a reading gets no reply" {
+  with_server(() => {
+    for datagram in ["ERR bad_gravity", "READING fv1 1 17 1.05{" ".repeat(300)}", load_pale] {
+      expect send(datagram) == ""
+    }
+
+    expect ask("STATUS") == "OK 0"
   })
 }

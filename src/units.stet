@@ -12,8 +12,12 @@ pub type Temperature = Celsius where -50 <= it <= 150
 pub type RampRate = Celsius where 0 < it <= 200  // Per hour.
 
 pub type SpecificGravity = Decimal(4)
+
+// The range keeps out the zeros that a broken probe sends, which would look perfectly stable.
+pub type Gravity = SpecificGravity where 0.8 <= it <= 1.5
 pub type Tolerance = SpecificGravity where 0 <= it <= 0.7
 
+pub type Sequence = Int where it >= 0
 pub type MinimumTime = Duration where it >= 0s
 
 pub fn parse_temperature(text: Str) -> Temperature? { Temperature.of(try Celsius.read(text)) }
