@@ -6,16 +6,17 @@ import server/listener
 import ./cellar { Refusal }
 import ./engine
 import ./request { Mistake, Request }
+import ./run_clock { RunClock }
 
 const max_line_size = 4_096
 
 pub const options: listener.Options = listener.Options { idle_timeout: 10m, shutdown_timeout: 4s }
 
-pub fn handle_connection(edit connection: listener.Connection) {
+pub fn handle_connection(edit connection: listener.Connection, clock: RunClock) {
   loop {
     connection.mark_idle()
     line = connection.read_line(max_line_size)
-    reply = respond(request.parse(line)) catch e {
+    reply = respond(request.parse(line), clock) catch e {
       match e {
         // The client may be speaking another protocol, so its later lines mustn't run as commands.
         Mistake(:unknown_command) => return connection.send("ERR unknown_command\n")
@@ -32,10 +33,10 @@ pub fn handle_connection(edit connection: listener.Connection) {
   }
 }
 
-fn respond(request: Request) -> Text {
+fn respond(request: Request, clock: RunClock) -> Text {
   match request {
     :load(batch, controller, schedule) => {
-      engine.load(batch, controller, schedule)
+      engine.load(batch, controller, schedule, clock.now())
       logging.info("batch loaded", [("batch", "{batch}"), ("controller", "{controller}")])
       "OK\n"
     }

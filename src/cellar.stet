@@ -2,11 +2,12 @@
 import bytes { Bytes }
 import ./batch { Batch, Reading }
 import ./schedule { Schedule }
-import ./units { Name, Sequence, Temperature }
+import ./units { Name, Sequence, Temperature, Uptime }
 
 const max_batches = 64
 
 pub type Cellar {
+  pub readonly now: Uptime = 0s,  // The latest time that a command has carried.
   pub readonly batches: Map<Name, Batch> = Map(),  // By controller, so each has at most one.
   pub readonly last_accepted: Map<Name, Sequence> = Map(),  // By controller.
 }
@@ -32,11 +33,16 @@ pub fn Cellar.controller_of(self, name: Name) -> Name? {
   none
 }
 
-pub fn Cellar.load(edit self, name: Name, controller: Name, schedule: Schedule) fails Refusal {
+// Commands from different tasks may arrive out of order, but time never goes back.
+pub fn Cellar.tick(edit self, at: Uptime) { @now = max(@now, at) }
+
+pub fn Cellar.load(edit self, name: Name, controller: Name, schedule: Schedule, at: Uptime)
+    fails Refusal {
   if @controller_of(name) is not none { fail :name_taken }
   if @batches.has(controller) { fail :controller_in_use }
   if @batches.size >= max_batches { fail :too_many_batches }
-  @batches[controller] = Batch(name, schedule)
+  @tick(at)
+  @batches[controller] = Batch(name, schedule, @now)
 }
 
 pub fn Cellar.check_reading(self, controller: Name, sequence: Sequence) fails Rejection {
@@ -46,8 +52,10 @@ pub fn Cellar.check_reading(self, controller: Name, sequence: Sequence) fails Re
   }
 }
 
-pub fn Cellar.record(edit self, controller: Name, reading: Reading) -> Receipt fails Rejection {
+pub fn Cellar.record(edit self, controller: Name, reading: Reading, at: Uptime) -> Receipt
+    fails Rejection {
   @check_reading(controller, reading.sequence)
+  @tick(at)
   @last_accepted[controller] = reading.sequence
   edit batch = @batches[controller]
   batch.accept(reading)

@@ -7,6 +7,7 @@ import ./batch { Reading }
 import ./cellar { Rejection }
 import ./engine
 import ./packet
+import ./run_clock { RunClock }
 import ./units { Name, format_celsius }
 
 // Any more wait in the socket's buffer, and are dropped when that's full.
@@ -15,12 +16,12 @@ const max_readings_at_once = 256
 data Datagram { sender: net.Peer, bytes: List<u8> }
 
 // Returns when it's canceled, or if the socket fails.
-pub fn serve(socket: net.Socket) {
+pub fn serve(socket: net.Socket, clock: RunClock) {
   tasks.workers<Datagram>(
     max_tasks: max_readings_at_once,
     limits: tasks.request_limits,
     () => next_datagram(socket),
-    datagram => handle_datagram(socket, datagram),
+    datagram => handle_datagram(socket, datagram, clock),
   )
 }
 
@@ -33,11 +34,11 @@ fn next_datagram(socket: net.Socket) -> tasks.Next<Datagram> {
   }
 }
 
-fn handle_datagram(socket: net.Socket, datagram: Datagram) {
+fn handle_datagram(socket: net.Socket, datagram: Datagram, clock: RunClock) {
   // Only readings get a reply. Two servers that answered each other's errors would never stop.
   received = packet.parse(datagram.bytes) else return
   reply = match received {
-    :reading(controller, reading) => answer_reading(controller, reading)
+    :reading(controller, reading) => answer_reading(controller, reading, clock)
     :unusable(controller, mistake) => {
       log_rejection(controller, engine.batch_on(controller) catch _ { none }, mistake.name)
       "ERR {mistake.name}"
@@ -48,9 +49,9 @@ fn handle_datagram(socket: net.Socket, datagram: Datagram) {
   _ = Udp.reply(socket, datagram.sender, "{reply}\n")
 }
 
-fn answer_reading(controller: Name, reading: Reading) -> Text {
+fn answer_reading(controller: Name, reading: Reading, clock: RunClock) -> Text {
   sequence = reading.sequence
-  receipt = engine.record(controller, reading) catch e {
+  receipt = engine.record(controller, reading, clock.now()) catch e {
     return match e {
       Rejection(:stale(batch, last_accepted, target)) => {
         log_rejection(controller, batch, "stale")

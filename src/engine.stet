@@ -2,82 +2,115 @@
 // before it's answered, and a query sees only what has been saved.
 import bytes { Bytes }
 import error
+import tasks
 import server/state_machine
 import ./batch { Reading }
 import ./cellar { Cellar, Receipt, Refusal, Rejection }
 import ./report
+import ./run_clock { RunClock }
 import ./schedule { Schedule }
-import ./units { Name }
+import ./units { Name, Uptime }
 
+// How often the run clock is saved between readings. That's the most that a restart sets it back.
+const tick_interval = 10s
+
+// Each command carries its time, so that running it again has the same result.
 pub type Command =
-  | load(batch: Name, controller: Name, schedule: Schedule)
-  | record(controller: Name, reading: Reading)
+  | load(batch: Name, controller: Name, schedule: Schedule, at: Uptime)
+  | record(controller: Name, reading: Reading, at: Uptime)
+  | tick(at: Uptime)
 
 pub Command is Bytes
 
 pub type Answer = done | recorded(Receipt)
-pub type Denial = refused(Refusal) | rejected(Rejection)
-pub type Query = status | batch_on(controller: Name)
-pub type Found = status(List<Text>) | batch_on(Name?)
+pub type Denial = refused(Refusal) | rejected(Rejection) | nothing_to_time
+pub type Query = now | status | batch_on(controller: Name)
+pub type Found = now(Uptime) | status(List<Text>) | batch_on(Name?)
 
 pub shared port Engine = state_machine.Machine<Cellar, Command, Query, Answer, Denial, Found>
 
 // Loads what's saved in `folder`, and takes commands for as long as `serve` runs.
-pub fn run(folder: Path, serve: concurrent fn() fails error.Error) {
+pub fn run(folder: Path, serve: concurrent fn(RunClock) fails error.Error) {
   state_machine.run(
     Engine,
     folder,
     Cellar.new,
     execute: (cellar, command) => execute(edit cellar, command),
     look_up: (cellar, query) => look_up(cellar, query),
-    serve: serve,
+    serve: () => {
+      clock = run_clock.resume(saved_time())
+      tasks.cancel_when(() => serve(clock), () => keep_time(clock))
+    },
     precheck: (cellar, command) => precheck(cellar, command),
   )
 }
 
-// A command that fails here isn't logged, so repeated and stray readings never reach the disk.
+fn keep_time(clock: RunClock) {
+  while tasks.sleep(tick_interval) is :woke {
+    // The engine logs a disk's failures, and the next tick makes up for this one.
+    _ = state_machine.execute(Engine, :tick(clock.now())) catch _ { continue }
+  }
+}
+
+// A command that fails here isn't logged, so stray readings and an idle server leave the disk
+// alone.
 fn precheck(cellar: Cellar, command: Command) fails Denial {
-  if command is :record(controller, reading) {
-    cellar.check_reading(controller, reading.sequence) catch e { fail :rejected(e) }
+  match command {
+    :record(controller, reading, _) => cellar.check_reading(controller, reading.sequence) catch e {
+      fail :rejected(e)
+    }
+    :tick(_) => if cellar.batches.is_empty() { fail :nothing_to_time }
+    :load(_, _, _, _) => {}
   }
 }
 
 fn execute(edit cellar: Cellar, command: Command) -> Answer fails Denial {
   match command {
-    :load(batch, controller, schedule) => {
-      cellar.load(batch, controller, schedule) catch e { fail :refused(e) }
+    :load(batch, controller, schedule, at) => {
+      cellar.load(batch, controller, schedule, at) catch e { fail :refused(e) }
       :done
     }
-    :record(controller, reading) =>
-      :recorded(cellar.record(controller, reading) catch e { fail :rejected(e) })
+    :record(controller, reading, at) =>
+      :recorded(cellar.record(controller, reading, at) catch e { fail :rejected(e) })
+    :tick(at) => {
+      cellar.tick(at)
+      :done
+    }
   }
 }
 
 fn look_up(cellar: Cellar, query: Query) -> Found {
   match query {
-    :status =>
-      :status(cellar.batches.map((controller, batch) => report.status_line(batch, controller)))
+    :now => :now(cellar.now)
+    :status => :status(
+      cellar.batches.map((controller, batch) => report.status_line(batch, controller, cellar.now))
+    )
     :batch_on(controller) => :batch_on(cellar.batches.get(controller)?.name)
   }
 }
 
 // ## Calls from other tasks
 
-pub fn load(batch: Name, controller: Name, schedule: Schedule) {
-  _ = state_machine.execute(Engine, :load(batch, controller, schedule)) catch Denial(denial) {
-    :refused(refusal) = denial else panic("only a reading is rejected")
+pub fn load(batch: Name, controller: Name, schedule: Schedule, at: Uptime) {
+  _ = state_machine.execute(Engine, :load(batch, controller, schedule, at)) catch Denial(denial) {
+    :refused(refusal) = denial else panic("a load is only denied by a refusal")
     fail refusal
   }
 }
 
-pub fn record(controller: Name, reading: Reading) -> Receipt {
-  answer = state_machine.execute(Engine, :record(controller, reading)) catch Denial(denial) {
-    :rejected(rejection) = denial else panic("only the brewer is refused")
+pub fn record(controller: Name, reading: Reading, at: Uptime) -> Receipt {
+  answer = state_machine.execute(Engine, :record(controller, reading, at)) catch Denial(denial) {
+    :rejected(rejection) = denial else panic("a reading is only denied by a rejection")
     fail rejection
   }
 
   :recorded(receipt) = answer else panic("a reading gets a receipt")
   receipt
+}
+
+fn saved_time() -> Uptime {
+  :now(now) = state_machine.look_up(Engine, :now) else wrong_result()
+  now
 }
 
 // Returns a line for each batch.

@@ -12,6 +12,7 @@ import server/state_machine
 import ./brewer
 import ./controllers
 import ./engine { Engine }
+import ./run_clock { RunClock }
 
 data Options is cli.Cli {
   listen: net.Address,    // the UDP address where controllers send their readings
@@ -19,24 +20,24 @@ data Options is cli.Cli {
   data: cli.File,         // the folder where batches are saved
 }
 
-fn serve_controllers(socket: net.Socket) {
-  controllers.serve(socket)
+fn serve_controllers(socket: net.Socket, clock: RunClock) {
+  controllers.serve(socket, clock)
   if not tasks.is_canceled() {
     logging.error("the controllers' socket failed")
     tasks.quit(1)
   }
 }
 
-fn serve(options: Options) {
+fn serve(options: Options, clock: RunClock) {
   socket = net.listen_udp(options.listen.host, options.listen.port)
   has_listened = listener.serve(
     "127.0.0.1",
     options.brewer_port,
     brewer.options,
     _ => Console.line("ready"),
-    connection => brewer.handle_connection(edit connection),
+    connection => brewer.handle_connection(edit connection, clock),
     brewer.send_goodbye,
-    background: () => serve_controllers(socket),
+    background: () => serve_controllers(socket, clock),
   )
   if not has_listened { fail config.exit_error(1, "can't listen for the brewer") }
 }
@@ -44,5 +45,7 @@ fn serve(options: Options) {
 fn main() {
   system.private_file_modes()
   options = cli.read<Options>("ferment")
-  with Engine = state_machine.new() { engine.run(options.data.path(), () => serve(options)) }
+  with Engine = state_machine.new() {
+    engine.run(options.data.path(), clock => serve(options, clock))
+  }
 }

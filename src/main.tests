@@ -1,7 +1,9 @@
 // These tests run the real main on a simulated network, disk and clock.
 import tasks
+import time
 import server/scenarios {
-  checkpoint, kill, power_loss, send_sigterm, start, udp_connect_to, write_bytes,
+  checkpoint, day, kill, move_clock, power_loss, send_sigterm, start, udp_connect_to, wait,
+  write_bytes,
 }
 
 with scenarios
@@ -24,15 +26,29 @@ fn send(datagram: Str, socket: Str = "controller") -> Text {
   write_bytes(socket, datagram, 1s).bytes().utf8_lossy().trim_end()
 }
 
+// Returns a field from the first batch's status.
+fn status(field: Str) -> Text {
+  reply = ask("STATUS")
+  reply.words().filter_map(word => word.strip_prefix("{field}=")).first()
+    else panic("no {field} in {reply}")
+}
+
+fn elapsed() -> Duration {
+  time.parse_duration(status("elapsed")) else panic("not a duration")
+}
+
 type Stop = sigterm | kill | power_loss
 
-fn restart(stop: Stop) {
-  match stop {
+fn stop(how: Stop) {
+  match how {
     :sigterm => send_sigterm()
     :kill => kill()
     :power_loss => power_loss()
   }
+}
 
+fn restart(how: Stop) {
+  stop(how)
   start([])
 }
 
@@ -42,7 +58,7 @@ test "a loaded batch is reported, and outlasts a restart" {
     expect ask(load_pale) == "OK"
     restart(each(Stop.all))
     expect ask("STATUS")
-      == "OK 1\npale controller=fv1 step=1/2 name=primary target=18 goal=19 readings=0"
+      == "OK 1\npale controller=fv1 step=1/2 name=primary elapsed=0s minimum=2h0m0s target=18 goal=19 readings=0"
   })
 }
 
@@ -144,5 +160,44 @@ test "a datagram that isn't a reading gets no reply" {
     }
 
     expect ask("STATUS") == "OK 0"
+  })
+}
+
+// ## The step clock
+
+test "a step's time is the same after a restart, and counts on from there" {
+  with_server(() => {
+    expect ask(load_pale) == "OK"
+    wait(5m + 3s)  // No reading saves the clock in this time.
+    before = elapsed()
+    expect 4m + 50s <= before <= 5m + 3s
+
+    stop(each(Stop.all))
+    wait(day * 2)
+    start([])
+    expect elapsed() == before
+
+    wait(1m + 3s)
+    expect elapsed() - before == 1m
+  })
+}
+
+test "a step's time starts when its batch is loaded" {
+  with_server(() => {
+    wait(5m)
+    expect ask(load_pale) == "OK"
+    wait(3s)
+    expect send("READING fv1 1 17 1.05").starts_with("HOLD 1 ")
+    expect elapsed() == 3s
+  })
+}
+
+test "setting the date doesn't change a step's time" {
+  with_server(() => {
+    expect ask(load_pale) == "OK"
+    move_clock(each(day * 365, -day * 365))
+    wait(30s)
+    expect send("READING fv1 1 17 1.05").starts_with("HOLD 1 ")
+    expect elapsed() == 30s
   })
 }

@@ -20,6 +20,9 @@ pub type Tolerance = SpecificGravity where 0 <= it <= 0.7
 pub type Sequence = Int where it >= 0
 pub type MinimumTime = Duration where it >= 0s
 
+// A time by the run clock, which counts only while the server is running.
+pub type Uptime = Duration where it >= 0s
+
 pub fn parse_temperature(text: Str) -> Temperature? { Temperature.of(try Celsius.read(text)) }
 
 pub fn format_celsius(degrees: Celsius) -> Text { degrees.text().without_trailing_zeros() }
