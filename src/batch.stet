@@ -7,13 +7,20 @@ import ./units { Gravity, Name, Sequence, Temperature, Uptime }
 // stall the schedule.
 const max_readings = 100_000
 
+const readings_to_compare = 3
+
 pub data Reading { sequence: Sequence, temperature: Temperature, gravity: Gravity }
+
+// What a reading did to a batch's place in its schedule.
+pub type Progress = stayed | advanced(from: Name, to: Name) | finished(last: Name)
 
 pub type Batch {
   pub readonly name: Name,
   pub readonly schedule: Schedule,
   pub readonly step_index: Size = 0,
+  pub readonly is_finished: Bool = false,  // If so, it stays at its last step.
   pub readonly step_began_at: Uptime,
+  pub readonly step_gravities: List<Gravity> = [],  // The latest of this step, oldest first.
   pub readonly target: Temperature,                 // What its controller is told to hold.
   pub readonly readings: Deque<Reading> = Deque(),  // Oldest first.
 } where step_index < schedule.steps.size
@@ -28,7 +35,37 @@ pub fn Batch.step(self) -> read Step { @schedule.steps[@step_index] }
 
 pub fn Batch.elapsed(self, now: Uptime) -> Duration { now - @step_began_at }
 
-pub fn Batch.accept(edit self, reading: Reading) {
+// A batch only moves on at a reading, so it never does while its controller is silent.
+pub fn Batch.accept(edit self, reading: Reading, now: Uptime) -> Progress {
+  @remember(reading)
+  if @waiting_for(now) is :nothing { @advance(now) } else { :stayed }
+}
+
+fn Batch.remember(edit self, reading: Reading) {
   if @readings.size >= max_readings { @readings.pop_front() }
   @readings.push_back(reading)
+  @step_gravities = @step_gravities.last_items(readings_to_compare - 1) + [reading.gravity]
+}
+
+pub type Wait = brewer | time | readings | gravity | nothing
+
+// What keeps the batch at its step.
+pub fn Batch.waiting_for(self, now: Uptime) -> Wait {
+  if @is_finished { return :brewer }
+  if @elapsed(now) < @step().minimum_time { return :time }
+  [a, b, c] = @step_gravities[..] else return :readings
+  if max(a, max(b, c)) - min(a, min(b, c)) > @schedule.tolerance { :gravity } else { :nothing }
+}
+
+fn Batch.advance(edit self, now: Uptime) -> Progress {
+  from = @step().name
+  if @step_index == @schedule.steps.size - 1 {
+    @is_finished = true
+    return :finished(from)
+  }
+
+  @step_index += 1
+  @step_began_at = now
+  @step_gravities = []
+  :advanced(from, @step().name)
 }

@@ -1,6 +1,6 @@
 // All that the server remembers.
 import bytes { Bytes }
-import ./batch { Batch, Reading }
+import ./batch { Batch, Progress, Reading }
 import ./schedule { Schedule }
 import ./units { Name, Sequence, Temperature, Uptime }
 
@@ -21,7 +21,7 @@ pub type Refusal = name_taken | controller_in_use | too_many_batches
 pub type Rejection = no_batch | stale(batch: Name, last_accepted: Sequence, target: Temperature)
 
 // What came of a reading that was accepted.
-pub data Receipt { target: Temperature }
+pub data Receipt { batch: Name, target: Temperature, progress: Progress }
 
 pub fn Cellar.new() -> Cellar { Cellar {} }
 
@@ -58,6 +58,6 @@ pub fn Cellar.record(edit self, controller: Name, reading: Reading, at: Uptime) 
   @tick(at)
   @last_accepted[controller] = reading.sequence
   edit batch = @batches[controller]
-  batch.accept(reading)
-  Receipt { target: batch.target }
+  progress = batch.accept(reading, @now)
+  Receipt { batch: batch.name, target: batch.target, progress }
 }

@@ -4,7 +4,7 @@ import logging
 import net
 import tasks
 import ./batch { Reading }
-import ./cellar { Rejection }
+import ./cellar { Receipt, Rejection }
 import ./engine
 import ./packet
 import ./run_clock { RunClock }
@@ -71,7 +71,19 @@ fn answer_reading(controller: Name, reading: Reading, clock: RunClock) -> Text {
     }
   }
 
+  log_progress(controller, receipt)
   "HOLD {sequence} {format_celsius(receipt.target)}"
+}
+
+fn log_progress(controller: Name, receipt: Receipt) {
+  about: List<(LogLine, LogLine)> = [("batch", "{receipt.batch}"), ("controller", "{controller}")]
+  with Log = logging.ExtraFields { fields: about } {
+    match receipt.progress {
+      :stayed => {}
+      :advanced(from, to) => logging.info("step changed", [("from", "{from}"), ("to", "{to}")])
+      :finished(last) => logging.info("schedule finished", [("from", "{last}")])
+    }
+  }
 }
 
 fn log_rejection(controller: Name, batch: Name?, reason: Str) {

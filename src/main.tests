@@ -58,7 +58,7 @@ test "a loaded batch is reported, and outlasts a restart" {
     expect ask(load_pale) == "OK"
     restart(each(Stop.all))
     expect ask("STATUS")
-      == "OK 1\npale controller=fv1 step=1/2 name=primary elapsed=0s minimum=2h0m0s target=18 goal=19 readings=0"
+      == "OK 1\npale controller=fv1 step=1/2 name=primary state=waiting_for_time elapsed=0s minimum=2h0m0s target=18 goal=19 readings=0"
   })
 }
 
@@ -199,5 +199,48 @@ test "setting the date doesn't change a step's time" {
     wait(30s)
     expect send("READING fv1 1 17 1.05").starts_with("HOLD 1 ")
     expect elapsed() == 30s
+  })
+}
+
+// ## Steps
+
+test "a batch goes through its schedule, with a restart between any two readings" {
+  with_server(() => {
+    expect ask("LOAD pale fv1 0.001 18 primary,18,1m,1 rest,18,0s,1") == "OK"
+    how = each(Stop.all)
+    since = checkpoint()
+    timeline = [
+      (0s, "1.050", "1/2 name=primary state=waiting_for_time"),
+      (1m, "1.012", "1/2 name=primary state=waiting_for_readings"),
+      (1s, "1.011", "1/2 name=primary state=waiting_for_gravity"),
+      (1s, "1.011", "2/2 name=rest state=waiting_for_readings"),
+      (1s, "1.011", "2/2 name=rest state=waiting_for_readings"),
+      (1s, "1.011", "2/2 name=rest state=waiting_for_readings"),
+      (1s, "1.011", "2/2 name=rest state=finished"),
+      (1s, "1.011", "2/2 name=rest state=finished"),
+    ]
+    for i, (pause, gravity, expected) in timeline {
+      wait(pause)
+      expect send("READING fv1 {i} 18 {gravity}") == "HOLD {i} 18"
+      before = ask("STATUS")
+      expect before.contains(" step={expected} ")
+      restart(how)
+      expect ask("STATUS") == before
+    }
+
+    // Running the saved commands again doesn't log them again.
+    expect since.log_lines().filter(line => line.contains("from=")) == [
+      `info: step changed from="primary" to="rest" batch="pale" controller="fv1"`,
+      `info: schedule finished from="rest" batch="pale" controller="fv1"`,
+    ]
+  })
+}
+
+test "copies of one reading don't pass for stable gravity" {
+  with_server(() => {
+    expect ask("LOAD pale fv1 0.001 18 primary,18,0s,1 rest,20,0s,1") == "OK"
+    for _ in 0..5 { _ = send("READING fv1 1 18 1.030") }
+
+    expect status("state") == "waiting_for_readings" and status("step") == "1/2"
   })
 }

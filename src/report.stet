@@ -1,6 +1,6 @@
 // The lines that tell the brewer where things stand.
 import time
-import ./batch { Batch, Reading }
+import ./batch { Batch, Reading, Wait }
 import ./units { Name, Uptime, format_celsius }
 
 pub fn status_line(batch: Batch, controller: Name, now: Uptime) -> Text {
@@ -8,12 +8,20 @@ pub fn status_line(batch: Batch, controller: Name, now: Uptime) -> Text {
   var fields: List<Text> = [
     "{batch.name} controller={controller}",
     "step={batch.step_index + 1}/{batch.schedule.steps.size} name={step.name}",
+    "state={describe(batch.waiting_for(now))}",
     "elapsed={format_time(batch.elapsed(now))} minimum={format_time(step.minimum_time)}",
     "target={format_celsius(batch.target)} goal={format_celsius(step.target)}",
     "readings={batch.readings.size}",
   ]
   if batch.readings.last() is some(latest) { fields.push(measurements(latest)) }
   fields.join(" ")
+}
+
+table describe(wait: Wait) -> Str {
+  :time                 => "waiting_for_time"
+  :readings or :nothing => "waiting_for_readings"  // It takes a reading to move on.
+  :gravity              => "waiting_for_gravity"
+  :brewer               => "finished"
 }
 
 fn measurements(reading: Reading) -> Text {
