@@ -1,5 +1,6 @@
 // One batch, and the rules that take it through its schedule.
 import bytes { Bytes }
+import ./ramp { Ramp }
 import ./schedule { Schedule, Step }
 import ./units { Gravity, Name, Sequence, Temperature, Uptime }
 
@@ -21,23 +22,27 @@ pub type Batch {
   pub readonly is_finished: Bool = false,  // If so, it stays at its last step.
   pub readonly step_began_at: Uptime,
   pub readonly step_gravities: List<Gravity> = [],  // The latest of this step, oldest first.
-  pub readonly target: Temperature,                 // What its controller is told to hold.
+  pub readonly ramp: Ramp,
   pub readonly readings: Deque<Reading> = Deque(),  // Oldest first.
 } where step_index < schedule.steps.size
 
 pub Batch is Bytes
 
 pub fn Batch.new(name: Name, schedule: Schedule, now: Uptime) -> Batch {
-  Batch { name, schedule, step_began_at: now, target: schedule.start }
+  Batch { name, schedule, step_began_at: now, ramp: Ramp(schedule.start, now) }
 }
 
 pub fn Batch.step(self) -> read Step { @schedule.steps[@step_index] }
+
+// What its controller is told to hold.
+pub fn Batch.target(self) -> Temperature { @ramp.target }
 
 pub fn Batch.elapsed(self, now: Uptime) -> Duration { now - @step_began_at }
 
 // A batch only moves on at a reading, so it never does while its controller is silent.
 pub fn Batch.accept(edit self, reading: Reading, now: Uptime) -> Progress {
   @remember(reading)
+  @ramp = @ramp.toward(@step().target, @step().ramp_rate, now)
   if @waiting_for(now) is :nothing { @advance(now) } else { :stayed }
 }
 
@@ -67,5 +72,6 @@ fn Batch.advance(edit self, now: Uptime) -> Progress {
   @step_index += 1
   @step_began_at = now
   @step_gravities = []
+  @ramp = Ramp(@target(), now)  // The last step's time isn't spent at the new step's rate.
   :advanced(from, @step().name)
 }

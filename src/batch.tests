@@ -59,3 +59,20 @@ test "a batch that's full of readings drops the oldest, and still moves on" {
   expect batch.readings.size == 100_000 and batch.readings[0].sequence == 3
   expect batch.step_index == 1
 }
+
+test "a new step ramps at its own rate, from where the target had got to" {
+  var batch = pale_ale()
+  batch.feed([1.01, 1.01, 1.01], 2h)
+  expect batch.step_index == 1 and batch.target() == 18.5
+  batch.feed([1.01], 2h + 10m)
+  expect batch.target() == 18
+}
+
+test "a finished batch still ramps to its last target, and holds it" {
+  var batch = pale_ale()
+  batch.feed(List.filled<Gravity>(6, 1.01), 2h)
+  expect batch.is_finished and batch.target() == 18.5
+  for hour in 3..20 { batch.feed([1.01], 1h * hour) }
+
+  expect batch.target() == 2
+}

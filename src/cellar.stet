@@ -48,7 +48,7 @@ pub fn Cellar.load(edit self, name: Name, controller: Name, schedule: Schedule, 
 pub fn Cellar.check_reading(self, controller: Name, sequence: Sequence) fails Rejection {
   batch = @batches.get(controller) else fail :no_batch
   if @last_accepted.get(controller) is some(last) and sequence <= last {
-    fail :stale(batch.name, last, batch.target)
+    fail :stale(batch.name, last, batch.target())
   }
 }
 
@@ -59,5 +59,5 @@ pub fn Cellar.record(edit self, controller: Name, reading: Reading, at: Uptime) 
   @last_accepted[controller] = reading.sequence
   edit batch = @batches[controller]
   progress = batch.accept(reading, @now)
-  Receipt { batch: batch.name, target: batch.target, progress }
+  Receipt { batch: batch.name, target: batch.target(), progress }
 }

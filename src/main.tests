@@ -5,11 +5,12 @@ import server/scenarios {
   checkpoint, day, kill, move_clock, power_loss, send_sigterm, start, udp_connect_to, wait,
   write_bytes,
 }
+import ./units { Celsius }
 
 with scenarios
 
 const flags: List<Str> = ["--listen", "127.0.0.1:8091", "--brewer-port", "8090", "--data", "data"]
-const load_pale = "LOAD pale fv1 0.001 18 primary,19,2h,0.5 rise,21,1h,2"
+const load_pale = "LOAD pale fv1 0.001 18 primary,18,2h,0.5 rise,21,1h,2"
 
 fn with_server(scene: fn()) { scenarios.run(main, settings: flags, scene) }
 
@@ -58,7 +59,7 @@ test "a loaded batch is reported, and outlasts a restart" {
     expect ask(load_pale) == "OK"
     restart(each(Stop.all))
     expect ask("STATUS")
-      == "OK 1\npale controller=fv1 step=1/2 name=primary state=waiting_for_time elapsed=0s minimum=2h0m0s target=18 goal=19 readings=0"
+      == "OK 1\npale controller=fv1 step=1/2 name=primary state=waiting_for_time elapsed=0s minimum=2h0m0s target=18 goal=18 readings=0"
   })
 }
 
@@ -242,5 +243,28 @@ test "copies of one reading don't pass for stable gravity" {
     for _ in 0..5 { _ = send("READING fv1 1 18 1.030") }
 
     expect status("state") == "waiting_for_readings" and status("step") == "1/2"
+  })
+}
+
+// ## Ramps
+
+fn target_in(reply: Str) -> Celsius {
+  ["HOLD" | "STALE", _, target, ..] = reply.words().list()[..] else panic("no target in {reply}")
+  Celsius.read(target) else panic("not a temperature: {target}")
+}
+
+test "a ramp carries on after an outage from where it was" {
+  with_server(() => {
+    expect ask("LOAD pale fv1 0.001 18 rise,22,1d,1") == "OK"
+    wait(6m)
+    before = target_in(send("READING fv1 1 18 1.05"))
+    expect 18.1 <= before <= 18.1001  // Each call takes a tenth of a second.
+
+    stop(each(Stop.all))
+    wait(day)
+    start([])
+    wait(3m)
+    expect target_in(send("READING fv1 1 18 1.05")) == before
+    expect 0.05 <= target_in(send("READING fv1 2 18 1.05")) - before <= 0.0501
   })
 }
