@@ -54,9 +54,9 @@ test "each step needs three readings of its own" {
 test "a batch that's full of readings drops the oldest, and still moves on" {
   var batch = pale_ale()
   batch.feed(List.filled<Gravity>(100_000, 1.05), 1h)
-  expect batch.readings.size == 100_000 and batch.readings[0].sequence == 0
+  expect batch.readings.size == 100_000 and batch.readings[0].reading.sequence == 0
   batch.feed([1.01, 1.01, 1.01], 2h)
-  expect batch.readings.size == 100_000 and batch.readings[0].sequence == 3
+  expect batch.readings.size == 100_000 and batch.readings[0].reading.sequence == 3
   expect batch.step_index == 1
 }
 

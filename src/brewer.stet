@@ -5,12 +5,17 @@ import net
 import server/listener
 import ./cellar { Refusal }
 import ./engine
+import ./report
 import ./request { Mistake, Request }
 import ./run_clock { RunClock }
 
 const max_line_size = 4_096
 
-pub const options: listener.Options = listener.Options { idle_timeout: 10m, shutdown_timeout: 4s }
+pub const options: listener.Options = listener.Options {
+  idle_timeout: 10m,
+  shutdown_timeout: 4s,
+  max_connections: 16,  // Each may hold a full batch's readings, which take some 10 MB as text.
+}
 
 pub fn handle_connection(edit connection: listener.Connection, clock: RunClock) {
   loop {
@@ -41,6 +46,7 @@ fn respond(request: Request, clock: RunClock) -> Text {
       "OK\n"
     }
     :status => listing(engine.status(), line => line)
+    :readings(batch) => listing(engine.readings(batch), entry => report.reading_line(entry))
   }
 }
 

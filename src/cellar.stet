@@ -1,6 +1,6 @@
 // All that the server remembers.
 import bytes { Bytes }
-import ./batch { Batch, Progress, Reading }
+import ./batch { Batch, Entry, Progress, Reading }
 import ./schedule { Schedule }
 import ./units { Name, Sequence, Temperature, Uptime }
 
@@ -15,7 +15,7 @@ pub type Cellar {
 pub Cellar is Bytes
 
 // Why the brewer can't do something.
-pub type Refusal = name_taken | controller_in_use | too_many_batches
+pub type Refusal = name_taken | controller_in_use | too_many_batches | no_such_batch
 
 // Why a reading isn't accepted.
 pub type Rejection = no_batch | stale(batch: Name, last_accepted: Sequence, target: Temperature)
@@ -31,6 +31,10 @@ pub fn Cellar.controller_of(self, name: Name) -> Name? {
   }
 
   none
+}
+
+pub fn Cellar.readings(self, name: Name) -> Deque<Entry>? {
+  @batches[try @controller_of(name)].readings
 }
 
 // Commands from different tasks may arrive out of order, but time never goes back.

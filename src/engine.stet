@@ -4,7 +4,7 @@ import bytes { Bytes }
 import error
 import tasks
 import server/state_machine
-import ./batch { Reading }
+import ./batch { Entry, Reading }
 import ./cellar { Cellar, Receipt, Refusal, Rejection }
 import ./report
 import ./run_clock { RunClock }
@@ -24,8 +24,8 @@ pub Command is Bytes
 
 pub type Answer = done | recorded(Receipt)
 pub type Denial = refused(Refusal) | rejected(Rejection) | nothing_to_time
-pub type Query = now | status | batch_on(controller: Name)
-pub type Found = now(Uptime) | status(List<Text>) | batch_on(Name?)
+pub type Query = now | status | readings(batch: Name) | batch_on(controller: Name)
+pub type Found = now(Uptime) | status(List<Text>) | readings(Deque<Entry>?) | batch_on(Name?)
 
 pub shared port Engine = state_machine.Machine<Cellar, Command, Query, Answer, Denial, Found>
 
@@ -85,6 +85,7 @@ fn look_up(cellar: Cellar, query: Query) -> Found {
     :status => :status(
       cellar.batches.map((controller, batch) => report.status_line(batch, controller, cellar.now))
     )
+    :readings(batch) => :readings(cellar.readings(batch))
     :batch_on(controller) => :batch_on(cellar.batches.get(controller)?.name)
   }
 }
@@ -117,6 +118,12 @@ fn saved_time() -> Uptime {
 pub fn status() -> List<Text> {
   :status(lines) = state_machine.look_up(Engine, :status) else wrong_result()
   lines
+}
+
+pub fn readings(batch: Name) -> List<Entry> {
+  :readings(found) = state_machine.look_up(Engine, :readings(batch)) else wrong_result()
+  entries = found else fail Refusal.no_such_batch
+  entries.into_list()
 }
 
 pub fn batch_on(controller: Name) -> Name? {

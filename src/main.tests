@@ -113,6 +113,27 @@ test "a reading gets its own batch's target, and is reported" {
   })
 }
 
+test "a batch's readings are listed with their times, and outlast a restart" {
+  with_server(() => {
+    expect ask("READINGS pale") == "ERR no_such_batch"
+    wait(1m)
+    expect ask(load_pale) == "OK"
+    expect ask("READINGS pale") == "OK 0"
+    expect send("READING fv1 1 17 1.05") == "HOLD 1 18"
+    wait(90s)
+    expect send("READING fv1 3 -0.5 1.0495") == "HOLD 3 18"
+
+    restart(each(Stop.all))
+    expect ask("READINGS pale").lines() == [
+      "OK 2",
+      "1 age=0s temperature=17 gravity=1.0500",
+      "3 age=1m30s temperature=-0.5 gravity=1.0495",
+    ]
+    wait(25s)
+    expect status("silent") == "20s"
+  })
+}
+
 test "a repeated or late reading changes nothing, and is logged" {
   with_server(() => {
     expect ask(load_pale) == "OK"

@@ -1,6 +1,6 @@
 // The lines that tell the brewer where things stand.
 import time
-import ./batch { Batch, Reading, Wait }
+import ./batch { Batch, Entry, Reading, Wait }
 import ./units { Name, Uptime, format_celsius }
 
 pub fn status_line(batch: Batch, controller: Name, now: Uptime) -> Text {
@@ -13,8 +13,16 @@ pub fn status_line(batch: Batch, controller: Name, now: Uptime) -> Text {
     "target={format_celsius(batch.target())} goal={format_celsius(step.target)}",
     "readings={batch.readings.size}",
   ]
-  if batch.readings.last() is some(latest) { fields.push(measurements(latest)) }
+  if batch.readings.last() is some(latest) {
+    fields.push(measurements(latest.reading))
+    fields.push("silent={format_time(batch.age(now) - latest.age)}")
+  }
+
   fields.join(" ")
+}
+
+pub fn reading_line(entry: Entry) -> Text {
+  "{entry.reading.sequence} age={format_time(entry.age)} {measurements(entry.reading)}"
 }
 
 table describe(wait: Wait) -> Str {

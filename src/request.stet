@@ -3,7 +3,10 @@ import time
 import ./schedule { Schedule, Step }
 import ./units { MinimumTime, Name, RampRate, SpecificGravity, Tolerance, parse_temperature }
 
-pub type Request = load(batch: Name, controller: Name, schedule: Schedule) | status
+pub type Request =
+  | load(batch: Name, controller: Name, schedule: Schedule)
+  | status
+  | readings(batch: Name)
 
 pub type Mistake =
   | unknown_command
@@ -22,7 +25,8 @@ pub fn parse(line: [u8]) -> Request fails Mistake {
     ["LOAD", batch, controller, tolerance, start, _, ..] =>
       :load(parse_name(batch), parse_name(controller), parse_schedule(tolerance, start, words[5..]))
     ["STATUS"] => :status
-    ["LOAD" | "STATUS", ..] => fail :bad_arguments
+    ["READINGS", batch] => :readings(parse_name(batch))
+    ["LOAD" | "STATUS" | "READINGS", ..] => fail :bad_arguments
     else => fail :unknown_command
   }
 }
