@@ -45,6 +45,11 @@ fn respond(request: Request, clock: RunClock) -> Text {
       logging.info("batch loaded", [("batch", "{batch}"), ("controller", "{controller}")])
       "OK\n"
     }
+    :remove(batch) => {
+      controller = engine.remove(batch)
+      logging.info("batch removed", [("batch", "{batch}"), ("controller", "{controller}")])
+      "OK\n"
+    }
     :status => listing(engine.status(), line => line)
     :readings(batch) => listing(engine.readings(batch), entry => report.reading_line(entry))
   }

@@ -49,6 +49,14 @@ pub fn Cellar.load(edit self, name: Name, controller: Name, schedule: Schedule, 
   @batches[controller] = Batch(name, schedule, @now)
 }
 
+// Returns the controller that's now free. Its last sequence number is kept, so that a late packet
+// about this batch can't get into the next.
+pub fn Cellar.remove(edit self, name: Name) -> Name fails Refusal {
+  controller = @controller_of(name) else fail :no_such_batch
+  @batches.retain((key, _) => key != controller)
+  controller
+}
+
 pub fn Cellar.check_reading(self, controller: Name, sequence: Sequence) fails Rejection {
   batch = @batches.get(controller) else fail :no_batch
   if @last_accepted.get(controller) is some(last) and sequence <= last {

@@ -17,12 +17,13 @@ const tick_interval = 10s
 // Each command carries its time, so that running it again has the same result.
 pub type Command =
   | load(batch: Name, controller: Name, schedule: Schedule, at: Uptime)
+  | remove(batch: Name)
   | record(controller: Name, reading: Reading, at: Uptime)
   | tick(at: Uptime)
 
 pub Command is Bytes
 
-pub type Answer = done | recorded(Receipt)
+pub type Answer = done | removed(controller: Name) | recorded(Receipt)
 pub type Denial = refused(Refusal) | rejected(Rejection) | nothing_to_time
 pub type Query = now | status | readings(batch: Name) | batch_on(controller: Name)
 pub type Found = now(Uptime) | status(List<Text>) | readings(Deque<Entry>?) | batch_on(Name?)
@@ -35,6 +36,7 @@ pub fn run(folder: Path, serve: concurrent fn(RunClock) fails error.Error) {
     Engine,
     folder,
     Cellar.new,
+    config: state_machine.Config<Command> { may_grow },
     execute: (cellar, command) => execute(edit cellar, command),
     look_up: (cellar, query) => look_up(cellar, query),
     serve: () => {
@@ -43,6 +45,14 @@ pub fn run(folder: Path, serve: concurrent fn(RunClock) fails error.Error) {
     },
     precheck: (cellar, command) => precheck(cellar, command),
   )
+}
+
+// When memory is short, time still passes, and the brewer can still make room.
+fn may_grow(command: Command) -> Bool {
+  match command {
+    :load(_, _, _, _) | :record(_, _, _) => true
+    :remove(_) | :tick(_) => false
+  }
 }
 
 fn keep_time(clock: RunClock) {
@@ -60,7 +70,7 @@ fn precheck(cellar: Cellar, command: Command) fails Denial {
       fail :rejected(e)
     }
     :tick(_) => if cellar.batches.is_empty() { fail :nothing_to_time }
-    :load(_, _, _, _) => {}
+    :load(_, _, _, _) | :remove(_) => {}
   }
 }
 
@@ -70,6 +80,7 @@ fn execute(edit cellar: Cellar, command: Command) -> Answer fails Denial {
       cellar.load(batch, controller, schedule, at) catch e { fail :refused(e) }
       :done
     }
+    :remove(batch) => :removed(cellar.remove(batch) catch e { fail :refused(e) })
     :record(controller, reading, at) =>
       :recorded(cellar.record(controller, reading, at) catch e { fail :rejected(e) })
     :tick(at) => {
@@ -92,11 +103,21 @@ fn look_up(cellar: Cellar, query: Query) -> Found {
 
 // ## Calls from other tasks
 
-pub fn load(batch: Name, controller: Name, schedule: Schedule, at: Uptime) {
-  _ = state_machine.execute(Engine, :load(batch, controller, schedule, at)) catch Denial(denial) {
-    :refused(refusal) = denial else panic("a load is only denied by a refusal")
+fn execute_for_brewer(command: Command) -> Answer {
+  state_machine.execute(Engine, command) catch Denial(denial) {
+    :refused(refusal) = denial else panic("the brewer is only denied by a refusal")
     fail refusal
   }
+}
+
+pub fn load(batch: Name, controller: Name, schedule: Schedule, at: Uptime) {
+  _ = execute_for_brewer(:load(batch, controller, schedule, at))
+}
+
+// Returns the batch's controller.
+pub fn remove(batch: Name) -> Name {
+  :removed(controller) = execute_for_brewer(:remove(batch)) else wrong_result()
+  controller
 }
 
 pub fn record(controller: Name, reading: Reading, at: Uptime) -> Receipt {
@@ -105,7 +126,7 @@ pub fn record(controller: Name, reading: Reading, at: Uptime) -> Receipt {
     fail rejection
   }
 
-  :recorded(receipt) = answer else panic("a reading gets a receipt")
+  :recorded(receipt) = answer else wrong_result()
   receipt
 }
 
@@ -131,4 +152,4 @@ pub fn batch_on(controller: Name) -> Name? {
   name
 }
 
-fn wrong_result() -> never { panic("a query's result has the same case as the query") }
+fn wrong_result() -> never { panic("each command and query has its own kind of result") }

@@ -289,3 +289,35 @@ test "a ramp carries on after an outage from where it was" {
     expect 0.05 <= target_in(send("READING fv1 2 18 1.05")) - before <= 0.0501
   })
 }
+
+// ## Removing
+
+test "removing a batch frees its controller, whose old packets stay out of the next batch" {
+  with_server(() => {
+    expect ask(load_pale) == "OK"
+    expect send("READING fv1 8 17 1.05") == "HOLD 8 18"
+    expect ask("REMOVE pale") == "OK"
+    restart(each(Stop.all))
+    expect ask("REMOVE pale") == "ERR no_such_batch"
+    expect send("READING fv1 9 17 1.05") == "IDLE 9"
+
+    expect ask("LOAD pale fv1 0.001 12 primary,12,1d,1") == "OK"
+    expect send("READING fv1 8 17 1.05") == "STALE 8 12 8"
+    expect ask("READINGS pale") == "OK 0"
+    expect send("READING fv1 10 17 1.05") == "HOLD 10 12"
+  })
+}
+
+test "there's room for 64 batches, and for another once one is removed" {
+  with_server(() => {
+    for i in 0..64 {
+      expect ask("LOAD ale-{i} fv{i} 0.001 18 rest,19,1h,1") == "OK"
+    }
+
+    extra = "LOAD extra spare 0.001 18 rest,19,1h,1"
+    expect ask(extra) == "ERR too_many_batches"
+    expect ask("REMOVE ale-0") == "OK"
+    expect ask(extra) == "OK"
+    expect ask("STATUS").starts_with("OK 64\nale-1 ")
+  })
+}

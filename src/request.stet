@@ -5,6 +5,7 @@ import ./units { MinimumTime, Name, RampRate, SpecificGravity, Tolerance, parse_
 
 pub type Request =
   | load(batch: Name, controller: Name, schedule: Schedule)
+  | remove(batch: Name)
   | status
   | readings(batch: Name)
 
@@ -24,9 +25,10 @@ pub fn parse(line: [u8]) -> Request fails Mistake {
   match words {
     ["LOAD", batch, controller, tolerance, start, _, ..] =>
       :load(parse_name(batch), parse_name(controller), parse_schedule(tolerance, start, words[5..]))
+    ["REMOVE", batch] => :remove(parse_name(batch))
     ["STATUS"] => :status
     ["READINGS", batch] => :readings(parse_name(batch))
-    ["LOAD" | "STATUS" | "READINGS", ..] => fail :bad_arguments
+    ["LOAD" | "REMOVE" | "STATUS" | "READINGS", ..] => fail :bad_arguments
     else => fail :unknown_command
   }
 }
