@@ -1,0 +1,153 @@
+// Compares the Cellar with a plain model, which is written from the rules in NOTES.md and calls
+// none of the real code. It counts in seconds and in ten-thousandths, and has one batch to a tank.
+import random
+import ./schedule { Step }
+
+type Tank = left | right
+
+// With so few values, numbers often repeat and gravity often sits on the edge of the tolerance.
+type Jump = Int where -1 <= it <= 4
+type Wobble = Int where 0 <= it <= 3
+
+table Pause | seconds: Int {
+  instant   | 0
+  second    | 1
+  half_hour | 1_800
+  night     | 40_000
+}
+
+type Action = report(Tank, Jump, Wobble, Pause) | tick(Pause) | reload(Tank)
+
+data ModelStep { goal: Int, minimum: Int, rate: Int }
+
+const model_steps: List<ModelStep> = [
+  ModelStep { goal: 190_000, minimum: 1_800, rate: 5_000 },
+  ModelStep { goal: 190_500, minimum: 0, rate: 700 },
+  ModelStep { goal: -10_000, minimum: 3_600, rate: 30_000 },
+]
+
+data ModelBatch {
+  steps_done: Int = 0,
+  elapsed: Int = 0,
+  ramp_time: Int = 0,
+  target: Int = 180_000,
+  gravities: List<Int> = [],
+  readings_in_step: Int = 0,
+}
+
+fn ModelBatch.pass(edit self, seconds: Int) {
+  @elapsed += seconds
+  @ramp_time += seconds
+}
+
+fn ModelBatch.take_reading(edit self, gravity: Int) {
+  step = model_steps[min(@steps_done, 2)]
+  @gravities.push(gravity)
+  @readings_in_step += 1
+
+  distance = step.goal - @target
+  move = min(distance.abs(), step.rate * min(@ramp_time, 3_600) / 3_600)
+  @target += move * distance.sign()
+  if move > 0 or distance == 0 { @ramp_time = 0 }
+
+  last_three = @gravities.last_items(3)
+  is_stable = last_three.all(a => last_three.all(b => a - b <= 2))
+  if @steps_done < 3 and @elapsed >= step.minimum and @readings_in_step >= 3 and is_stable {
+    @steps_done += 1
+    if @steps_done < 3 {
+      @elapsed = 0
+      @ramp_time = 0
+      @readings_in_step = 0
+    }
+  }
+}
+
+fn load_tank(edit cellar: Cellar, tank: Tank) {
+  steps = model_steps.map(step => Step {
+    name: "rest",
+    target: units.Celsius.units(step.goal),
+    minimum_time: 1s * step.minimum,
+    ramp_rate: units.Celsius.units(step.rate),
+  })
+
+  cellar.load(tank.name, tank.name, Schedule { tolerance: 0.0002, start: 18, steps }, cellar.now)
+}
+
+// Returns how many steps each tank's batch has done.
+fn compare(actions: [Action]) -> List<Int> {
+  var cellar = Cellar.new(), now = 0
+  var models = [ModelBatch {}, ModelBatch {}], last_accepted: [Int?; 2] = [none, none]
+  for tank in Tank.all { load_tank(edit cellar, tank) }
+
+  for action in actions {
+    match action {
+      :report(tank, jump, wobble, pause) => {
+        last = last_accepted[Int(tank)]
+        sequence = (last else 1) + jump
+        gravity = units.SpecificGravity.units(10_100 + wobble)
+        reading = Reading { sequence: max(sequence, 0), temperature: 18, gravity }
+        at = 1s * (now + pause.seconds)
+        if last is some(number) and sequence <= number {
+          before = copy cellar
+          expect cellar.record(tank.name, reading, at) fails :stale(_, _, _)
+          expect cellar == before
+          continue
+        }
+
+        now += pause.seconds
+        for edit model in models { model.pass(pause.seconds) }
+
+        models[Int(tank)].take_reading(gravity.units)
+        last_accepted[Int(tank)] = sequence
+        expect cellar.record(tank.name, reading, at).target.units == models[Int(tank)].target
+      }
+      :tick(pause) => {
+        now += pause.seconds
+        for edit model in models { model.pass(pause.seconds) }
+
+        cellar.tick(1s * now)
+      }
+      :reload(tank) => {
+        expect cellar.remove(tank.name) == tank.name
+        load_tank(edit cellar, tank)
+        models[Int(tank)] = ModelBatch {}
+      }
+    }
+
+    for tank in Tank.all {
+      expect_same(cellar.batches[tank.name], cellar.now, models[Int(tank)])
+    }
+  }
+
+  models.map(model => model.steps_done)
+}
+
+fn expect_same(batch: Batch, now: Uptime, model: ModelBatch) {
+  expect batch.step_index == min(model.steps_done, 2)
+  expect batch.is_finished == (model.steps_done == 3)
+  expect batch.elapsed(now) == 1s * model.elapsed
+  expect batch.target().units == model.target
+  expect batch.readings.map(entry => entry.reading.gravity.units) == model.gravities
+}
+
+test "the cellar agrees with the model" (actions: List<Action>) { _ = compare(actions) }
+
+// Generated lists are mostly too short to get through a schedule.
+test "the cellar agrees with the model through whole schedules" (seed: u64) {
+  var rng = random.new(seed)
+  actions = List.filled_by<Action>(
+    300,
+    _ => :report(Tank.all[rng.below(2)], rng.below(4) - 1, rng.below(4), Pause.all[rng.below(4)]),
+  )
+  ending = Tank.all.flat_map(tank => List.filled<Action>(9, :report(tank, 1, 0, :night)))
+  expect compare(actions + ending) == [3, 3]
+}
+
+test "a command that arrives out of order doesn't turn time back" {
+  var cellar = Cellar.new()
+  load_tank(edit cellar, :left)
+  cellar.tick(1h)
+  cellar.tick(1m)
+  _ = cellar.record("left", Reading { sequence: 1, temperature: 18, gravity: 1.05 }, 59m)
+  expect cellar.batches["left"].elapsed(cellar.now) == 1h
+}
