@@ -1,57 +1,11 @@
 // These tests run the real main on a simulated network, disk and clock.
 import tasks
-import time
-import server/scenarios {
-  checkpoint, day, kill, move_clock, power_loss, send_sigterm, start, udp_connect_to, wait,
-  write_bytes,
+import server/scenarios { checkpoint, day, move_clock, send_sigterm, start, wait, write_bytes }
+import ./scene {
+  Stop, ask, elapsed, load_pale, restart, send, status, stop, target_in, with_server,
 }
-import ./units { Celsius }
 
 with scenarios
-
-const flags: List<Str> = ["--listen", "127.0.0.1:8091", "--brewer-port", "8090", "--data", "data"]
-const load_pale = "LOAD pale fv1 0.001 18 primary,18,2h,0.5 rise,21,1h,2"
-
-fn with_server(scene: fn()) { scenarios.run(main, settings: flags, scene) }
-
-// Sends a line on a new connection, as the brewer, and returns the reply without its last newline.
-fn ask(line: Str, connection: Str = "brewer") -> Text {
-  reply = write_bytes(connection, "{line}\n", 1s).bytes().utf8_lossy()
-  scenarios.close(connection)
-  reply.trim_end()
-}
-
-// Sends a datagram, as a controller, and returns the reply or "".
-fn send(datagram: Str, socket: Str = "controller") -> Text {
-  udp_connect_to(socket, 8091)
-  write_bytes(socket, datagram, 1s).bytes().utf8_lossy().trim_end()
-}
-
-// Returns a field from the first batch's status.
-fn status(field: Str) -> Text {
-  reply = ask("STATUS")
-  reply.words().filter_map(word => word.strip_prefix("{field}=")).first()
-    else panic("no {field} in {reply}")
-}
-
-fn elapsed() -> Duration {
-  time.parse_duration(status("elapsed")) else panic("not a duration")
-}
-
-type Stop = sigterm | kill | power_loss
-
-fn stop(how: Stop) {
-  match how {
-    :sigterm => send_sigterm()
-    :kill => kill()
-    :power_loss => power_loss()
-  }
-}
-
-fn restart(how: Stop) {
-  stop(how)
-  start([])
-}
 
 test "a loaded batch is reported, and outlasts a restart" {
   with_server(() => {
@@ -268,11 +222,6 @@ test "copies of one reading don't pass for stable gravity" {
 }
 
 // ## Ramps
-
-fn target_in(reply: Str) -> Celsius {
-  ["HOLD" | "STALE", _, target, ..] = reply.words().list()[..] else panic("no target in {reply}")
-  Celsius.read(target) else panic("not a temperature: {target}")
-}
 
 test "a ramp carries on after an outage from where it was" {
   with_server(() => {

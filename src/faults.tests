@@ -1,0 +1,147 @@
+// What the server keeps when its disk, its power or the network fails.
+import random
+import tasks
+import test_peers
+import server/scenarios { checkpoint, power_loss, set_disk_fault, start, wait }
+import ./scene { ask, elapsed, load_pale, send, status, target_in, with_server }
+import ./units { Celsius }
+
+with scenarios
+
+fn saved_sequences(batch: Str) -> List<Text> {
+  ask("READINGS {batch}").lines()[1..].map(line => line.cut(' ').0)
+}
+
+test "whatever fails, nothing that was answered is lost, and no reading counts twice" {
+  with_server(() => {
+    expect ask("LOAD pale fv1 0.001 18 primary,18,5s,1 rest,18,1h,1") == "OK"
+    wait(5s)
+    expect send("READING fv1 1 18 1.010") == "HOLD 1 18"
+    expect send("READING fv1 2 18 1.010") == "HOLD 2 18"
+
+    // This reading ends the first step.
+    (reading_reply, load_reply) = simulate(
+      () => tasks.all(
+        () => send("READING fv1 3 18 1.010"),
+        () => ask("LOAD stout fv2 0.001 20 primary,20,1d,1"),
+      )
+    )
+    power_loss()
+    start([])
+
+    is_saved = saved_sequences("pale") == ["1", "2", "3"]
+    expect status("step") == if is_saved { "2/2" } else { "1/2" }
+    if reading_reply.starts_with("HOLD") { expect is_saved }
+    if load_reply == "OK" { expect ask("READINGS stout") == "OK 0" }
+    if load_reply == "ERR try_later" { expect ask("READINGS stout") == "ERR no_such_batch" }
+
+    expect send("READING fv1 3 18 1.010") == if is_saved { "STALE 3 18 3" } else { "HOLD 3 18" }
+    power_loss()
+    start([])
+    expect saved_sequences("pale") == ["1", "2", "3"] and status("step") == "2/2"
+  })
+}
+
+test "whatever fails, a step's time never goes back from what was reported" {
+  with_server(() => {
+    expect ask(load_pale) == "OK"
+    wait(19s)
+    reply = simulate(() => {
+      wait(2s)  // The clock is saved in this time.
+      ask("STATUS")
+    })
+
+    power_loss()
+    start([])
+    expect elapsed() >= if reply.contains(" elapsed=19s ") { 19s } else { 9s }
+  })
+}
+
+test "with a full disk, a reading has to be sent again, and reports go on" {
+  with_server(() => {
+    expect ask(load_pale) == "OK"
+    set_disk_fault(:full)
+    expect send("READING fv1 1 18 1.05") == "RETRY 1"
+    wait(1m)
+    expect status("readings") == "0"
+
+    set_disk_fault(:ok)
+    wait(1m)
+    expect send("READING fv1 1 18 1.05") == "HOLD 1 18"
+    expect elapsed() >= 2m
+  })
+}
+
+// ## Scripted controllers
+
+data Packet { tank: Size, sequence: Int }
+
+const tanks = 3
+const readings_each = 30
+
+// Each controller reports every ten seconds. The network loses some of that, repeats some, and
+// holds some back until after later readings.
+fn bad_network(seed: u64) -> test_peers.Schedule<Packet> {
+  var rng = random.new(seed), arrivals = test_peers.new_schedule<Packet>(0)
+  for tank in 0..tanks {
+    for sequence in 0..readings_each {
+      copies = [0, 1, 1, 1, 1, 2, 2, 3][rng.below(8)]
+      for _ in 0..copies {
+        delay = if rng.below(4) == 0 { rng.below(35_000) } else { rng.below(100) }
+        arrivals.push(sequence * 10_000 + delay, Packet { tank, sequence })
+      }
+    }
+  }
+
+  arrivals
+}
+
+// What a controller has been told.
+data Controller { accepted: List<Int> = [], target: Celsius = 18, told_at_ms: Int }
+
+test "controllers on a bad network get through their schedules, and are never ramped too fast" {
+  with_server(() => {
+    began_ms = checkpoint().at
+    for tank in 0..tanks {
+      expect ask("LOAD ale-{tank} fv{tank} 0.001 18 rise,19,1m,36 crash,17.5,1m,36") == "OK"
+    }
+
+    var controllers = List.filled(tanks, Controller { told_at_ms: began_ms })
+    var arrivals = bad_network(each(1, 2, 3)), has_had_power_cut = false
+    while arrivals.pop_soonest() is some((due_ms, Packet { tank, sequence })) {
+      wait(1ms * max(began_ms + due_ms - checkpoint().at, 0))
+      if due_ms > 130_000 and not has_had_power_cut {
+        power_loss()
+        start([])
+        has_had_power_cut = true
+      }
+
+      // Gravity falls for the first ten readings.
+      gravity = units.SpecificGravity.units(10_100 + 20 * max(10 - sequence, 0))
+      now_ms = checkpoint().at
+      reply = send("READING fv{tank} {sequence} 18 {gravity}", "fv{tank}")
+      edit controller = controllers[tank]
+      if controller.accepted.last() is some(last) and sequence <= last {
+        expect reply == "STALE {sequence} {units.format_celsius(controller.target)} {last}"
+        continue
+      }
+
+      // 36 degrees an hour is a ten-thousandth of a degree in 10 ms.
+      expect reply.starts_with("HOLD {sequence} ")
+      target = target_in(reply)
+      expect (target - controller.target).abs().units * 10 <= now_ms - controller.told_at_ms
+      if sequence <= 10 { expect target >= controller.target }  // It's too early to crash.
+      controller = Controller {
+        accepted: controller.accepted + [sequence],
+        target,
+        told_at_ms: now_ms,
+      }
+    }
+
+    for tank, controller in controllers {
+      expect saved_sequences("ale-{tank}") == controller.accepted.map(sequence => "{sequence}")
+    }
+
+    expect ask("STATUS").count("state=finished") == tanks
+  })
+}

@@ -1,0 +1,54 @@
+// Helpers for tests that run the real main on a simulated network, disk and clock.
+import time
+import server/scenarios { kill, power_loss, send_sigterm, start, udp_connect_to, write_bytes }
+import ./main
+import ./units { Celsius }
+
+const flags: List<Str> = ["--listen", "127.0.0.1:8091", "--brewer-port", "8090", "--data", "data"]
+pub const load_pale = "LOAD pale fv1 0.001 18 primary,18,2h,0.5 rise,21,1h,2"
+
+pub fn with_server(scene: fn()) { scenarios.run(main.main, settings: flags, scene) }
+
+// Sends a line on a new connection, as the brewer, and returns the reply without its last newline.
+pub fn ask(line: Str, connection: Str = "brewer") -> Text {
+  reply = write_bytes(connection, "{line}\n", 1s).bytes().utf8_lossy()
+  scenarios.close(connection)
+  reply.trim_end()
+}
+
+// Sends a datagram, as a controller, and returns the reply or "".
+pub fn send(datagram: Str, socket: Str = "controller") -> Text {
+  udp_connect_to(socket, 8091)
+  write_bytes(socket, datagram, 1s).bytes().utf8_lossy().trim_end()
+}
+
+// Returns a field from the first batch's status.
+pub fn status(field: Str) -> Text {
+  reply = ask("STATUS")
+  reply.words().filter_map(word => word.strip_prefix("{field}=")).first()
+    else panic("no {field} in {reply}")
+}
+
+pub fn elapsed() -> Duration {
+  time.parse_duration(status("elapsed")) else panic("not a duration")
+}
+
+pub type Stop = sigterm | kill | power_loss
+
+pub fn stop(how: Stop) {
+  match how {
+    :sigterm => send_sigterm()
+    :kill => kill()
+    :power_loss => power_loss()
+  }
+}
+
+pub fn restart(how: Stop) {
+  stop(how)
+  start([])
+}
+
+pub fn target_in(reply: Str) -> Celsius {
+  ["HOLD" | "STALE", _, target, ..] = reply.words().list()[..] else panic("no target in {reply}")
+  Celsius.read(target) else panic("not a temperature: {target}")
+}
