@@ -1,0 +1,101 @@
+#!/usr/bin/env python3
+"""Runs the built server on real sockets: fills it, floods it, kills it and starts it again.
+
+All 64 batches are loaded, each with the longest line allowed. FULL_BATCHES says how many of them
+get more readings than a batch keeps. It's 1 by default, since 64 takes minutes.
+"""
+import os
+import socket
+import subprocess
+import time
+
+PORT = int(os.environ["PORT"])
+FULL_BATCHES = int(os.environ.get("FULL_BATCHES", "1"))
+KEPT, SENT, WINDOW = 100_000, 100_100, 100
+servers = []
+
+
+def start():
+    flags = ["--listen", f"127.0.0.1:{PORT}", "--brewer-port", str(PORT + 1), "--data", "data"]
+    with open("server.log", "ab") as log:
+        server = subprocess.Popen([os.environ["PROGRAM"], *flags], stdout=subprocess.PIPE, stderr=log)
+    servers.append(server)
+    assert server.stdout.readline() == b"ready\n", open("server.log").read()[-2000:]
+    return server
+
+
+def ask(line):
+    with socket.create_connection(("127.0.0.1", PORT + 1), timeout=30) as brewer:
+        brewer.sendall(line.encode() + b"\n")
+        brewer.shutdown(socket.SHUT_WR)
+        return brewer.makefile().read().splitlines()
+
+
+def controller():
+    udp = socket.socket(socket.AF_INET, socket.SOCK_DGRAM)
+    udp.settimeout(30)
+    udp.connect(("127.0.0.1", PORT))
+    return udp
+
+
+def fill(name):
+    with controller() as udp:
+        for first in range(0, SENT, WINDOW):
+            for sequence in range(first, first + WINDOW):
+                udp.send(f"READING {name} {sequence} 18.0625 1.05".encode())
+            replies = {udp.recv(256) for _ in range(WINDOW)}
+            assert replies == {f"HOLD {n} 18\n".encode() for n in range(first, first + WINDOW)}, replies
+
+
+def flood():
+    """The flood overflows the socket's buffer, so a controller may have to try again after it."""
+    with controller() as udp:
+        for n in range(50_000):
+            udp.send(f"READING stranger-{n} 1 18 1.05".encode() if n % 2 else b"\xff" * 1_400)
+    for _ in range(30):
+        with controller() as udp:
+            udp.settimeout(1)
+            udp.send(b"READING fv0 0 18 1.05")
+            try:
+                assert udp.recv(256) == f"STALE 0 18 {SENT - 1}\n".encode()
+                return
+            except TimeoutError:
+                pass
+    raise AssertionError("no reply after the flood")
+
+
+def without_times(status):
+    return [[w for w in line.split() if not w.startswith(("elapsed=", "silent="))] for line in status]
+
+
+def main():
+    server = start()
+    for n in range(64):
+        line = f"LOAD ale-{n} fv{n} 0.001 18" + " s,18,1d,1" * 406
+        assert ask(line.ljust(4_096)) == ["OK"]
+
+    began = time.monotonic()
+    for n in range(FULL_BATCHES):
+        fill(f"fv{n}")
+    print(f"{FULL_BATCHES * SENT} readings took {time.monotonic() - began:.1f} s")
+    flood()
+
+    status, readings = ask("STATUS"), ask("READINGS ale-0")
+    assert status[0] == "OK 64" and readings[0] == f"OK {KEPT}"
+    assert [int(line.split()[0]) for line in readings[1:]] == list(range(SENT - KEPT, SENT))
+
+    server.kill()
+    server.wait()
+    server = start()
+    assert without_times(ask("STATUS")) == without_times(status)
+    assert ask("READINGS ale-0") == readings
+
+    server.terminate()
+    assert server.wait(30) == 0
+
+
+try:
+    main()
+finally:
+    for server in servers:
+        server.kill()
