@@ -29,6 +29,15 @@ pub type Batch {
   pub readonly ramp: Ramp,
   pub readonly readings: Deque<Entry> = Deque(),  // Oldest first.
 } where step_index < schedule.steps.size
+  // The target is never colder or warmer than everything in the schedule.
+  claim @schedule.start <= @ramp.target or @schedule.steps.any(step => step.target <= @ramp.target)
+  claim @schedule.start >= @ramp.target or @schedule.steps.any(step => step.target >= @ramp.target)
+
+  // The gravities that are compared are those of the latest readings.
+  claim @step_gravities.size <= min(readings_to_compare, @readings.size)
+  claim every i, gravity in @step_gravities {
+    gravity == @readings[@readings.size - @step_gravities.size + i].reading.gravity
+  }
 
 pub Batch is Bytes
 
@@ -46,8 +55,50 @@ pub fn Batch.age(self, now: Uptime) -> Duration { now - @loaded_at }
 // The time in the current step.
 pub fn Batch.elapsed(self, now: Uptime) -> Duration { now - @step_began_at }
 
+// ## The rules, for proofs
+
+spec fn steps_done(batch: Batch) -> Int {
+  batch.step_index + if batch.is_finished { 1 } else { 0 }
+}
+
+spec fn last_three_agree(batch: Batch) -> Bool {
+  count = batch.readings.size
+  count >= 3 and every i in count - 3..count {
+    every j in count - 3..count {
+      batch.readings[i].reading.gravity.units - batch.readings[j].reading.gravity.units
+        <= batch.schedule.tolerance.units
+    }
+  }
+}
+
+// What it means for a batch to have taken one more reading, at the time `now`.
+pub spec fn took_reading(before: Batch, after: Batch, reading: Reading, now: Uptime) -> Bool {
+  step = before.schedule.steps[before.step_index]
+  is_due = not before.is_finished
+    and now - before.step_began_at >= step.minimum_time
+    and before.step_gravities.size >= 2
+    and last_three_agree(after)
+  after.name == before.name
+    and after.schedule == before.schedule
+    and after.readings.last()?.reading == reading
+    and steps_done(after) == steps_done(before) + if is_due { 1 } else { 0 }
+    and ramp.keeps_pace(before.ramp, after.ramp, step.ramp_rate, now)
+    and if after.step_index == before.step_index {
+      after.step_began_at == before.step_began_at
+        and after.step_gravities.size == min(before.step_gravities.size + 1, 3)
+    } else {
+      // A new step starts with no time and no readings.
+      after.step_began_at == now and after.ramp.since == now and after.step_gravities.size == 0
+    }
+}
+
+// ## Readings
+
 // A batch only moves on at a reading, so it never does while its controller is silent.
 pub fn Batch.accept(edit self, reading: Reading, now: Uptime) -> Progress {
+  require now >= @ramp.since
+  claim took_reading(old self, self, reading, now)
+
   @remember(reading, now)
   @ramp = @ramp.toward(@step().target, @step().ramp_rate, now)
   if @waiting_for(now) is :nothing { @advance(now) } else { :stayed }

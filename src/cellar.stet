@@ -1,6 +1,6 @@
 // All that the server remembers.
 import bytes { Bytes }
-import ./batch { Batch, Entry, Progress, Reading }
+import ./batch { Batch, Entry, Progress, Reading, took_reading }
 import ./schedule { Schedule }
 import ./units { Name, Sequence, Temperature, Uptime }
 
@@ -11,6 +11,22 @@ pub type Cellar {
   pub readonly batches: Map<Name, Batch> = Map(),  // By controller, so each has at most one.
   pub readonly last_accepted: Map<Name, Sequence> = Map(),  // By controller.
 }
+  claim every _, batch in @batches { batch.ramp.since <= @now }
+
+  // Time never goes back, and nor does a controller's last number, even when its batch is removed.
+  claim every method { @now >= old @now }
+  claim every method {
+    every controller, before in old @last_accepted {
+      @last_accepted.get(controller) is some(after) and after >= before
+    }
+  }
+
+  // Only a reading changes a batch.
+  claim every method except [record] {
+    every controller, before in old @batches {
+      if @batches.get(controller) is some(after) { identical(after, before) }
+    }
+  }
 
 pub Cellar is Bytes
 
@@ -66,6 +82,22 @@ pub fn Cellar.check_reading(self, controller: Name, sequence: Sequence) fails Re
 
 pub fn Cellar.record(edit self, controller: Name, reading: Reading, at: Uptime) -> Receipt
     fails Rejection {
+  // A reading is accepted exactly when there's a batch for it and its number is above the last.
+  claim succeeds
+    == (old @batches.has(controller)
+      and (old @last_accepted.get(controller) else -1) < reading.sequence)
+  claim if fails { identical(self, old self) }
+  claim if succeeds {
+    @now == max(old @now, at)
+      and @last_accepted.get(controller) == reading.sequence
+      and took_reading((old @batches)[controller], @batches[controller], reading, @now)
+      and result.target == @batches[controller].ramp.target
+  }
+
+  claim every other: Name {
+    other == controller or identical(@batches.get(other), (old @batches).get(other))
+  }
+
   @check_reading(controller, reading.sequence)
   @tick(at)
   @last_accepted[controller] = reading.sequence

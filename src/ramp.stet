@@ -15,8 +15,29 @@ pub Ramp is Bytes
 
 pub fn Ramp.new(target: Temperature, now: Uptime) -> Ramp { Ramp { target, since: now } }
 
+spec fn distance(a: Ramp, b: Ramp) -> Int {
+  max(a.target.units - b.target.units, b.target.units - a.target.units)
+}
+
+// A move is within the rate for the time that it took, that time is never used for another move,
+// and no one move is more than an hour's worth.
+pub spec fn keeps_pace(before: Ramp, after: Ramp, rate: RampRate, now: Uptime) -> Bool {
+  before.since <= after.since <= now
+    and distance(before, after) * 1h.micros()
+      <= rate.units * (after.since.micros() - before.since.micros())
+    and distance(before, after) <= rate.units
+}
+
 pub fn Ramp.toward(self, goal: Temperature, rate: RampRate, now: Uptime) -> Ramp {
   require now >= @since
+  claim keeps_pace(self, result, rate, now)
+
+  // It never overshoots the goal or moves away from it.
+  claim min(@target, goal) <= result.target <= max(@target, goal)
+
+  // It isn't slow either: another ten-thousandth of a degree would have been too fast.
+  claim result.target == goal
+    or (distance(self, result) + 1) * 1h.micros() > rate.units * min(now - @since, 1h).micros()
 
   limit = allowed_change(rate, min(now - @since, longest_catch_up))
 
