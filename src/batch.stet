@@ -1,4 +1,6 @@
 // One batch, and the rules that take it through its schedule.
+must not panic
+
 import bytes { Bytes }
 import ./ramp { Ramp }
 import ./schedule { Schedule, Step }
@@ -130,6 +132,6 @@ fn Batch.advance(edit self, now: Uptime) -> Progress {
   @step_index += 1
   @step_began_at = now
   @step_gravities = []
-  @ramp = Ramp(@target(), now)  // The last step's time isn't spent at the new step's rate.
+  @ramp = Ramp(@target(), now)  // The old step's time isn't spent at the new one's rate.
   :advanced(from, @step().name)
 }

@@ -1,4 +1,7 @@
 // All that the server remembers.
+// A panic in these rules would end the server, and every batch's control with it.
+must not panic
+
 import bytes { Bytes }
 import ./batch { Batch, Entry, Progress, Reading, took_reading }
 import ./schedule { Schedule }

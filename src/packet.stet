@@ -1,4 +1,6 @@
 // Parses the datagrams that controllers send.
+must not panic
+
 import ./batch { Reading }
 import ./units { Gravity, Name, Sequence, SpecificGravity, parse_temperature }
 

@@ -1,4 +1,6 @@
 // Moves a controller's target toward a step's, no faster than the step allows.
+must not panic
+
 import bytes { Bytes }
 import ./units { Celsius, RampRate, Temperature, Uptime }
 

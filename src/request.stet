@@ -1,4 +1,6 @@
 // Parses the lines that the brewer sends.
+must not panic
+
 import time
 import ./schedule { Schedule, Step }
 import ./units { MinimumTime, Name, RampRate, SpecificGravity, Tolerance, parse_temperature }
