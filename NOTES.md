@@ -14,3 +14,14 @@
 4. A repeated or late reading changes nothing.
 5. After a restart or a power cut, my batch has the same step, elapsed time, target and readings as before.
 6. My controller is never told to hold a temperature outside the range of my schedule.
+
+## Other rules
+- A batch doesn't wait for its target to reach the step's goal before it moves on. The next ramp starts from wherever the target has got to.
+- The target only moves at an accepted reading, and each move is rounded down to 0.0001 °C. So a very slow ramp with frequent readings can run below its rate.
+- One reply moves the target by at most an hour's ramp, however long the controller was silent. So a controller that reports less than hourly ramps more slowly.
+- The last step ends by the same rule as the others. The batch is then `finished`, and goes on taking readings and holding that step's target until it's removed.
+- A step's time starts when the batch is loaded or moves on, even if its controller is silent.
+- The clock is saved at each accepted reading and every ten seconds, and reports show the saved time. So while the disk works, a report is up to ten seconds behind, and a restart adds up to that much to a step.
+- A controller's last sequence number outlasts its batch. A rejected reading doesn't use up its number.
+- A controller has one batch at a time, and no two batches have the same name. A schedule can't be edited, so remove the batch and load it again.
+- The brewer may have 16 connections. One is closed after ten idle minutes, or after a line that isn't a command.

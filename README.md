@@ -1,2 +1,67 @@
 # Fermentation step controller
-A server that takes each batch of beer through its temperature schedule.
+A server that takes each batch of beer through its temperature schedule. Each fermenter's controller sends its readings over UDP, and gets back the temperature to hold. A batch moves to its next step once the step's minimum time has passed and its gravity is stable. Everything is saved before it's answered, so a power cut doesn't set a batch back.
+
+## Running it
+    stet build
+    tmp/main --listen 127.0.0.1:7700 --brewer-port 7701 --data data
+
+`--listen` is the controllers' UDP address. Give it your brewery network's address for real controllers, and keep it off the Internet, since there's no sign-in. The brewer's TCP port is open to this machine only. Step changes and rejected readings are logged to standard error.
+
+Then, in bash, load a schedule, play a controller, and ask where things stand:
+
+    exec 3<>/dev/tcp/127.0.0.1/7701 4<>/dev/udp/127.0.0.1/7700
+    echo 'LOAD pale fv1 0.001 18 primary,18,3d,0.5 rise,21,1d,0.25 diacetyl,22,2d,1' >&3; head -1 <&3
+    echo 'READING fv1 1 18.4 1.052' >&4; head -1 <&4
+    echo 'STATUS' >&3; head -2 <&3
+
+That prints:
+
+    OK
+    HOLD 1 18
+    OK 1
+    pale controller=fv1 step=1/3 name=primary state=waiting_for_time elapsed=0s minimum=72h0m0s target=18 goal=18 readings=1 temperature=18.4 gravity=1.0520 silent=0s
+
+Before you upgrade, stop the server with SIGTERM. After a crash, start the old build once first, since a new one won't replay another build's commands.
+
+## The protocol
+Temperatures are in °C, from -50 to 150, and gravity is specific gravity, from 0.8 to 1.5. Both may have up to four decimal places. A name is 1 to 32 letters, digits, `-` or `_`.
+
+### Controllers, over UDP
+A controller sends `READING controller sequence temperature gravity`, in at most 256 bytes. The sequence is a whole number from 0 that rises with each new reading. Any other datagram gets no reply.
+
+| Reply | Meaning |
+|-|-|
+| `HOLD sequence target` | The reading is saved. Hold this temperature. |
+| `STALE sequence target last` | The sequence isn't above `last`, the last one accepted, so nothing changed. A controller that has lost count should go on from `last` + 1. |
+| `IDLE sequence` | There's no batch on this controller. |
+| `RETRY sequence` | The reading may not have been saved, as when the disk is full. Keep the old target, and send it again. |
+| `ERR bad_sequence`, `ERR bad_temperature`, `ERR bad_gravity` | That number is unreadable or out of range, so nothing changed. |
+
+Replies can be reordered too, so a controller should ignore one that isn't for its latest reading.
+
+### The brewer, over TCP
+A request is a line of up to 4,096 bytes. The reply is `OK`, or `OK n` and then n lines, or `ERR` and a reason. After `ERR outcome_unknown` or no reply, check with `STATUS` whether the change was made.
+
+| Request | What it does |
+|-|-|
+| `LOAD batch controller tolerance start step…` | Starts a batch, with its target at `start`. Each step is `name,target,minimum time,ramp rate`. A time is written as `90m`, `36h` or `3d`, and a rate is in °C per hour, above 0 and up to 200. The tolerance is from 0 to 0.7. |
+| `STATUS` | Lists the batches. `state` is `waiting_for_time`, `waiting_for_readings`, `waiting_for_gravity` or `finished`. `target` is what the controller is told, `goal` is the step's target, and `silent` is the time since the last reading. |
+| `READINGS batch` | Lists the batch's readings, oldest first, each with its sequence and the batch's age at the time. |
+| `REMOVE batch` | Deletes the batch and its readings, and frees its controller. |
+
+The server holds 64 batches, each with its latest 100,000 readings. When all are that full, it needs about 1 GB of memory. NOTES.md has the finer rules.
+
+## What's proved
+These are about the saved state, in src/cellar.stet, src/batch.stet and src/ramp.stet, and about the times that it's given.
+- A batch moves on exactly when a reading arrives, the step's minimum time has passed, the step has had three readings, and the last three are within the tolerance of one another. It moves by one step, and the new step starts with no time and no readings.
+- A batch's target never moves faster than its step's ramp rate, or by more than an hour's ramp at once. It's never colder or warmer than everything in the schedule.
+- A reading is accepted exactly when its controller has a batch and its number is above the last one accepted. Any other reading changes nothing, and that last number never goes down.
+- A reading never changes another controller's batch.
+- No input makes those rules, or the two parsers, panic.
+
+## What's only tested
+- That steps, elapsed time, targets and readings are the same after a restart, a kill or a power cut, and that nothing answered is lost when the disk fails. That's tested on a simulated machine, and with a kill of the built server.
+- That the clock counts running time, and ignores outages and changes of date.
+- That requests are parsed correctly and reach the right rule, and what replies, reports and logs say.
+- That earlier readings are kept, up to the limit.
+- Several controllers on a network that loses, repeats and delays packets, and a flood of stray ones.
