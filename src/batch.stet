@@ -31,6 +31,9 @@ pub type Batch {
   pub readonly ramp: Ramp,
   pub readonly readings: Deque<Entry> = Deque(),  // Oldest first.
 } where step_index < schedule.steps.size
+  // Only the last step finishes a batch.
+  claim if @is_finished { @step_index == @schedule.steps.size - 1 }
+
   // The target is never colder or warmer than everything in the schedule.
   claim @schedule.start <= @ramp.target or @schedule.steps.any(step => step.target <= @ramp.target)
   claim @schedule.start >= @ramp.target or @schedule.steps.any(step => step.target >= @ramp.target)

@@ -51,6 +51,19 @@ test "each step needs three readings of its own" {
   expect batch.step_index == 1 and batch.is_finished
 }
 
+// The longest line that the brewer can send has 406 steps.
+test "a batch takes every step of its schedule, however many there are" {
+  count = each(1, 2, 3, 4, 5, 6, 406)
+  steps = List.filled(count, Step { name: "rest", target: 18, minimum_time: 0s, ramp_rate: 1 })
+  var batch = Batch("pale", Schedule { tolerance: 0, start: 18, steps }, 0s)
+  for index in 0..count {
+    expect batch.step_index == index and not batch.is_finished
+    batch.feed([1.01, 1.01, 1.01], 0s)
+  }
+
+  expect batch.step_index == count - 1 and batch.is_finished
+}
+
 test "a batch that's full of readings drops the oldest, and still moves on" {
   var batch = pale_ale()
   batch.feed(List.filled<Gravity>(100_000, 1.05), 1h)
