@@ -76,6 +76,18 @@ spec fn last_three_agree(batch: Batch) -> Bool {
   }
 }
 
+// What it means for a batch to have been loaded at the time `now`, with nothing done since.
+pub spec fn is_new(batch: Batch, name: Name, schedule: Schedule, now: Uptime) -> Bool {
+  batch.name == name
+    and batch.schedule == schedule
+    and batch.loaded_at == now
+    and steps_done(batch) == 0
+    and batch.step_began_at == now
+    and batch.ramp.target == schedule.start
+    and batch.ramp.since == now
+    and batch.readings.size == 0
+}
+
 // What it means for a batch to have taken one more reading, at the time `now`.
 pub spec fn took_reading(before: Batch, after: Batch, reading: Reading, now: Uptime) -> Bool {
   step = before.schedule.steps[before.step_index]

@@ -3,7 +3,7 @@
 must not panic
 
 import bytes { Bytes }
-import ./batch { Batch, Entry, Progress, Reading, took_reading }
+import ./batch { Batch, Entry, Progress, Reading, is_new, took_reading }
 import ./schedule { Schedule }
 import ./units { Name, Sequence, Temperature, Uptime }
 
@@ -16,6 +16,14 @@ pub type Cellar {
 }
   claim every _, batch in @batches { batch.ramp.since <= @now }
 
+  // No two batches have the same name.
+  // allow(slow-guard): there are at most 64 of them.
+  claim every controller, batch in @batches {
+    every other_controller, other in @batches {
+      if other.name == batch.name { other_controller == controller }
+    }
+  }
+
   // Time never goes back, and nor does a controller's last number, even when its batch is removed.
   claim every method { @now >= old @now }
   claim every method {
@@ -24,7 +32,13 @@ pub type Cellar {
     }
   }
 
-  // Only a reading changes a batch.
+  // Only a removal loses a batch.
+  claim every method except [remove] {
+    every controller, _ in old @batches { @batches.has(controller) }
+  }
+
+  // Only a reading changes a batch, or a controller's last number.
+  claim every method except [record] { identical(@last_accepted, old @last_accepted) }
   claim every method except [record] {
     every controller, before in old @batches {
       if @batches.get(controller) is some(after) { identical(after, before) }
@@ -42,6 +56,21 @@ pub type Rejection = no_batch | stale(batch: Name, last_accepted: Sequence, targ
 // What came of a reading that was accepted.
 pub data Receipt { batch: Name, target: Temperature, progress: Progress }
 
+// ## The rules, for proofs
+
+spec fn has_batch(cellar: Cellar, name: Name) -> Bool {
+  any _, batch in cellar.batches { batch.name == name }
+}
+
+// Every controller but this one has the batch that it had before, or still has none.
+spec fn leaves_others_alone(before: Cellar, after: Cellar, controller: Name) -> Bool {
+  every other: Name {
+    other == controller or identical(after.batches.get(other), before.batches.get(other))
+  }
+}
+
+// ## Queries and commands
+
 pub fn Cellar.new() -> Cellar { Cellar {} }
 
 pub fn Cellar.controller_of(self, name: Name) -> Name? {
@@ -57,10 +86,26 @@ pub fn Cellar.readings(self, name: Name) -> Deque<Entry>? {
 }
 
 // Commands from different tasks may arrive out of order, but time never goes back.
-pub fn Cellar.tick(edit self, at: Uptime) { @now = max(@now, at) }
+pub fn Cellar.tick(edit self, at: Uptime) {
+  claim identical(self, Cellar { ..old self, now: max(old @now, at) })
+
+  @now = max(@now, at)
+}
 
 pub fn Cellar.load(edit self, name: Name, controller: Name, schedule: Schedule, at: Uptime)
     fails Refusal {
+  // A batch is loaded exactly when its name and its controller are free, and there's room.
+  claim succeeds
+    == (not has_batch(old self, name)
+      and not old @batches.has(controller)
+      and old @batches.size < 64)
+  claim if fails { identical(self, old self) }
+  claim if succeeds {
+    @now == max(old @now, at)
+      and is_new(@batches[controller], name, schedule, @now)
+      and leaves_others_alone(old self, self, controller)
+  }
+
   if @controller_of(name) is not none { fail :name_taken }
   if @batches.has(controller) { fail :controller_in_use }
   if @batches.size >= max_batches { fail :too_many_batches }
@@ -71,6 +116,16 @@ pub fn Cellar.load(edit self, name: Name, controller: Name, schedule: Schedule, 
 // Returns the controller that's now free. Its last sequence number is kept, so that a late packet
 // about this batch can't get into the next.
 pub fn Cellar.remove(edit self, name: Name) -> Name fails Refusal {
+  // The batch of that name goes, if there is one, and nothing else does.
+  claim succeeds == has_batch(old self, name)
+  claim if fails { identical(self, old self) }
+  claim if succeeds {
+    (old @batches)[result].name == name
+      and not @batches.has(result)
+      and leaves_others_alone(old self, self, result)
+      and @now == old @now
+  }
+
   controller = @controller_of(name) else fail :no_such_batch
   @batches.retain((key, _) => key != controller)
   controller
@@ -97,9 +152,7 @@ pub fn Cellar.record(edit self, controller: Name, reading: Reading, at: Uptime) 
       and result.target == @batches[controller].ramp.target
   }
 
-  claim every other: Name {
-    other == controller or identical(@batches.get(other), (old @batches).get(other))
-  }
+  claim leaves_others_alone(old self, self, controller)
 
   @check_reading(controller, reading.sequence)
   @tick(at)

@@ -3,14 +3,10 @@ import random
 import tasks
 import test_peers
 import server/scenarios { checkpoint, power_loss, set_disk_fault, start, wait }
-import ./scene { ask, elapsed, load_pale, send, status, target_in, with_server }
+import ./scene { ask, elapsed, load_pale, saved_sequences, send, status, target_in, with_server }
 import ./units { Celsius }
 
 with scenarios
-
-fn saved_sequences(batch: Str) -> List<Text> {
-  ask("READINGS {batch}").lines()[1..].map(line => line.cut(' ').0)
-}
 
 test "whatever fails, nothing that was answered is lost, and no reading counts twice" {
   with_server(() => {

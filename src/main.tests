@@ -2,7 +2,8 @@
 import tasks
 import server/scenarios { checkpoint, day, move_clock, send_sigterm, start, wait, write_bytes }
 import ./scene {
-  Stop, ask, elapsed, load_pale, restart, send, status, stop, target_in, with_server,
+  Stop, ask, elapsed, load_pale, restart, saved_sequences, send, status, stop, target_in,
+  with_server,
 }
 
 with scenarios
@@ -254,6 +255,25 @@ test "removing a batch frees its controller, whose old packets stay out of the n
     expect send("READING fv1 8 17 1.05") == "STALE 8 12 8"
     expect ask("READINGS pale") == "OK 0"
     expect send("READING fv1 10 17 1.05") == "HOLD 10 12"
+  })
+}
+
+test "loading or removing a batch leaves the others as they were" {
+  with_server(() => {
+    for i in 0..3 {
+      expect ask("LOAD ale-{i} fv{i} 0.001 18 rest,18,1h,1") == "OK"
+      expect send("READING fv{i} {i} 17 1.05") == "HOLD {i} 18"
+    }
+
+    removed = each(0..3)
+    others = ask("STATUS").lines()[1..].filter(line => not line.starts_with("ale-{removed} "))
+    expect ask("REMOVE ale-{removed}") == "OK"
+    expect ask("STATUS") == "OK 2\n{others.join("\n")}"
+
+    expect ask("LOAD stout fv{removed} 0.001 20 rest,20,1h,1") == "OK"
+    for i in 0..3 {
+      if i != removed { expect saved_sequences("ale-{i}") == ["{i}"] }
+    }
   })
 }
 

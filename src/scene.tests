@@ -33,6 +33,10 @@ pub fn elapsed() -> Duration {
   time.parse_duration(status("elapsed")) else panic("not a duration")
 }
 
+pub fn saved_sequences(batch: Str) -> List<Text> {
+  ask("READINGS {batch}").lines()[1..].map(line => line.cut(' ').0)
+}
+
 pub type Stop = sigterm | kill | power_loss
 
 pub fn stop(how: Stop) {
