@@ -88,6 +88,26 @@ pub spec fn is_new(batch: Batch, name: Name, schedule: Schedule, now: Uptime) ->
     and batch.readings.size == 0
 }
 
+// The new reading follows the earlier ones. Only a full batch loses one, and that's its oldest.
+spec fn kept_readings(before: Batch, after: Batch, reading: Reading, now: Uptime) -> Bool {
+  earlier = before.readings.items()
+  kept = if earlier.size < 100_000 { earlier } else { earlier[1..] }
+  after.readings.items() == kept + [Entry { reading, age: now - before.loaded_at }]
+}
+
+// Whether `progress` tells what happened to the batch.
+pub spec fn describes(progress: Progress, before: Batch, after: Batch) -> Bool {
+  steps = before.schedule.steps
+  match progress {
+    :stayed => steps_done(after) == steps_done(before)
+    :advanced(from, to) => after.step_index == before.step_index + 1
+      and from == steps[before.step_index].name
+      and to == steps.get(after.step_index)?.name
+    :finished(last) =>
+      after.is_finished and not before.is_finished and last == steps[before.step_index].name
+  }
+}
+
 // What it means for a batch to have taken one more reading, at the time `now`.
 pub spec fn took_reading(before: Batch, after: Batch, reading: Reading, now: Uptime) -> Bool {
   step = before.schedule.steps[before.step_index]
@@ -97,9 +117,11 @@ pub spec fn took_reading(before: Batch, after: Batch, reading: Reading, now: Upt
     and last_three_agree(after)
   after.name == before.name
     and after.schedule == before.schedule
-    and after.readings.last()?.reading == reading
+    and after.loaded_at == before.loaded_at
+    and kept_readings(before, after, reading, now)
     and steps_done(after) == steps_done(before) + if is_due { 1 } else { 0 }
     and ramp.keeps_pace(before.ramp, after.ramp, step.ramp_rate, now)
+    and ramp.heads_for(before.ramp, after.ramp, step.target, step.ramp_rate, now)
     and if after.step_index == before.step_index {
       after.step_began_at == before.step_began_at
         and after.step_gravities.size == min(before.step_gravities.size + 1, 3)
@@ -115,6 +137,7 @@ pub spec fn took_reading(before: Batch, after: Batch, reading: Reading, now: Upt
 pub fn Batch.accept(edit self, reading: Reading, now: Uptime) -> Progress {
   require now >= @ramp.since
   claim took_reading(old self, self, reading, now)
+  claim describes(result, old self, self)
 
   @remember(reading, now)
   @ramp = @ramp.toward(@step().target, @step().ramp_rate, now)

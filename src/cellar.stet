@@ -3,7 +3,7 @@
 must not panic
 
 import bytes { Bytes }
-import ./batch { Batch, Entry, Progress, Reading, is_new, took_reading }
+import ./batch { Batch, Entry, Progress, Reading, describes, is_new, took_reading }
 import ./schedule { Schedule }
 import ./units { Name, Sequence, Temperature, Uptime }
 
@@ -66,6 +66,17 @@ spec fn has_batch(cellar: Cellar, name: Name) -> Bool {
 spec fn leaves_others_alone(before: Cellar, after: Cellar, controller: Name) -> Bool {
   every other: Name {
     other == controller or identical(after.batches.get(other), before.batches.get(other))
+  }
+}
+
+// Whether `rejection` tells the controller where it stands.
+pub spec fn explains(rejection: Rejection, cellar: Cellar, controller: Name) -> Bool {
+  match rejection {
+    :no_batch => not cellar.batches.has(controller)
+    :stale(name, last, target) => cellar.batches.get(controller) is some(batch)
+      and name == batch.name
+      and target == batch.ramp.target
+      and last == cellar.last_accepted.get(controller)
   }
 }
 
@@ -144,15 +155,24 @@ pub fn Cellar.record(edit self, controller: Name, reading: Reading, at: Uptime) 
   claim succeeds
     == (old @batches.has(controller)
       and (old @last_accepted.get(controller) else -1) < reading.sequence)
-  claim if fails { identical(self, old self) }
+  claim if fails rejection {
+    identical(self, old self) and explains(rejection, self, controller)
+  }
+
   claim if succeeds {
     @now == max(old @now, at)
       and @last_accepted.get(controller) == reading.sequence
       and took_reading((old @batches)[controller], @batches[controller], reading, @now)
+      and result.batch == @batches[controller].name
       and result.target == @batches[controller].ramp.target
+      and describes(result.progress, (old @batches)[controller], @batches[controller])
   }
 
+  // No other controller's batch changes, and nor does its last number.
   claim leaves_others_alone(old self, self, controller)
+  claim every other: Name {
+    other == controller or @last_accepted.get(other) == (old @last_accepted).get(other)
+  }
 
   @check_reading(controller, reading.sequence)
   @tick(at)

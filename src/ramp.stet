@@ -30,16 +30,26 @@ pub spec fn keeps_pace(before: Ramp, after: Ramp, rate: RampRate, now: Uptime) -
     and distance(before, after) <= rate.units
 }
 
+pub spec fn heads_for(
+  before: Ramp,
+  after: Ramp,
+  goal: Temperature,
+  rate: RampRate,
+  now: Uptime,
+) -> Bool {
+  // It never overshoots the goal or moves away from it.
+  is_on_the_way = min(before.target, goal) <= after.target <= max(before.target, goal)
+
+  // It isn't slow either: another ten-thousandth of a degree would have been too fast.
+  time = min(now - before.since, 1h)
+  is_prompt = (distance(before, after) + 1) * 1h.micros() > rate.units * time.micros()
+  is_on_the_way and (after.target == goal or is_prompt)
+}
+
 pub fn Ramp.toward(self, goal: Temperature, rate: RampRate, now: Uptime) -> Ramp {
   require now >= @since
   claim keeps_pace(self, result, rate, now)
-
-  // It never overshoots the goal or moves away from it.
-  claim min(@target, goal) <= result.target <= max(@target, goal)
-
-  // It isn't slow either: another ten-thousandth of a degree would have been too fast.
-  claim result.target == goal
-    or (distance(self, result) + 1) * 1h.micros() > rate.units * min(now - @since, 1h).micros()
+  claim heads_for(self, result, goal, rate, now)
 
   limit = allowed_change(rate, min(now - @since, longest_catch_up))
 
