@@ -21,6 +21,11 @@ spec fn distance(a: Ramp, b: Ramp) -> Int {
   max(a.target.units - b.target.units, b.target.units - a.target.units)
 }
 
+// The time that's left over for a later move is worth less than a ten-thousandth of a degree.
+spec fn has_no_time_saved(ramp: Ramp, rate: RampRate, now: Uptime) -> Bool {
+  rate.units * (now.micros() - ramp.since.micros()) < 1h.micros()
+}
+
 // A move is within the rate for the time that it took, that time is never used for another move,
 // and no one move is more than an hour's worth.
 pub spec fn keeps_pace(before: Ramp, after: Ramp, rate: RampRate, now: Uptime) -> Bool {
@@ -28,6 +33,39 @@ pub spec fn keeps_pace(before: Ramp, after: Ramp, rate: RampRate, now: Uptime) -
     and distance(before, after) * 1h.micros()
       <= rate.units * (after.since.micros() - before.since.micros())
     and distance(before, after) <= rate.units
+    and has_no_time_saved(after, rate, now)
+}
+
+// A ramp as it was when a reading was answered.
+pub data Sent { ramp: Ramp, at: Uptime }
+
+spec fn is_one_step(history: [Sent], rate: RampRate) -> Bool {
+  history.size >= 1
+    and history[0].ramp.since <= history[0].at
+    and has_no_time_saved(history[0].ramp, rate, history[0].at)
+    and every i in 1..history.size {
+      keeps_pace(history[i - 1].ramp, history[i].ramp, rate, history[i].at)
+    }
+}
+
+// Take any two targets that a controller is sent in one step, however many readings come between.
+// They differ by no more than the rate allows for the time between them, rounded up to a
+// ten-thousandth of a degree. So within any one hour, they differ by no more than the rate.
+pub proof fn is_never_too_fast(history: [Sent], first: Sent, last: Sent, rate: RampRate) {
+  require is_one_step(history, rate), history.first() == first, history.last() == last
+  claim (distance(first.ramp, last.ramp) - 1) * 1h.micros()
+    < rate.units * (last.at.micros() - first.at.micros())
+  claim if last.at - first.at <= 1h { distance(first.ramp, last.ramp) <= rate.units }
+
+  moves_add_up(history, rate, history.size - 1)
+}
+
+proof fn moves_add_up(history: [Sent], rate: RampRate, count: Int) {
+  require is_one_step(history, rate), 0 <= count < history.size
+  claim distance(history[0].ramp, history[count].ramp) * 1h.micros()
+    <= rate.units * (history[count].ramp.since.micros() - history[0].ramp.since.micros())
+
+  if count > 0 { moves_add_up(history, rate, count - 1) }
 }
 
 pub spec fn heads_for(

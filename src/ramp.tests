@@ -22,3 +22,7 @@ test "time at the goal isn't saved up for a later move" {
 test "after a long silence, the target moves by one hour's ramp" {
   expect Ramp(18, 0s).toward(2, 1.5, each(1h, 10h, 1_000_000h)).target == 16.5
 }
+
+test "the rest of a long silence isn't made up at the next reading" {
+  expect Ramp(18, 0s).toward(2, 1.5, 10h).toward(2, 1.5, 10h + 2m).target == 16.45
+}
