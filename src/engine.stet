@@ -101,6 +101,18 @@ fn look_up(cellar: Cellar, query: Query) -> Found {
   }
 }
 
+// ## Restarts
+// A restart reads the last snapshot, and gives the commands since then to `execute`, which uses no
+// port. So it arrives at the same Cellar, as long as both read back as they were written.
+
+pub proof fn snapshot_reads_back(cellar: Cellar) {
+  claim bytes.is_copy(bytes.try_decode<Cellar>(bytes.encode(cellar)), cellar)
+}
+
+pub proof fn command_reads_back(command: Command) {
+  claim bytes.try_decode<Command>(bytes.encode(command)) == command
+}
+
 // ## Calls from other tasks
 
 fn execute_for_brewer(command: Command) -> Answer {
