@@ -58,15 +58,68 @@ pub data Receipt { batch: Name, target: Temperature, progress: Progress }
 
 // ## The rules, for proofs
 
-spec fn has_batch(cellar: Cellar, name: Name) -> Bool {
+pub spec fn has_batch(cellar: Cellar, name: Name) -> Bool {
   any _, batch in cellar.batches { batch.name == name }
 }
 
-// Every controller but this one has the batch that it had before, or still has none.
+// Every controller but this one has the same batch and last number as before, or still has none.
 spec fn leaves_others_alone(before: Cellar, after: Cellar, controller: Name) -> Bool {
   every other: Name {
-    other == controller or identical(after.batches.get(other), before.batches.get(other))
+    other == controller
+      or (identical(after.batches.get(other), before.batches.get(other))
+        and after.last_accepted.get(other) == before.last_accepted.get(other))
   }
+}
+
+// A batch is loaded exactly when its name and its controller are free, and there's room.
+pub spec fn can_load(cellar: Cellar, name: Name, controller: Name) -> Bool {
+  not has_batch(cellar, name) and not cellar.batches.has(controller) and cellar.batches.size < 64
+}
+
+pub spec fn was_loaded(
+  before: Cellar,
+  after: Cellar,
+  name: Name,
+  controller: Name,
+  schedule: Schedule,
+  at: Uptime,
+) -> Bool {
+  after.now == max(before.now, at)
+    and after.batches.get(controller) is some(batch)
+    and is_new(batch, name, schedule, after.now)
+    and leaves_others_alone(before, after, controller)
+}
+
+// The batch of that name goes, and nothing else does.
+pub spec fn was_removed(before: Cellar, after: Cellar, name: Name, controller: Name) -> Bool {
+  after.now == before.now
+    and before.batches.get(controller)?.name == name
+    and not after.batches.has(controller)
+    and leaves_others_alone(before, after, controller)
+}
+
+// A reading is accepted exactly when there's a batch for it and its number is above the last.
+pub spec fn is_fresh(cellar: Cellar, controller: Name, sequence: Sequence) -> Bool {
+  cellar.batches.has(controller) and (cellar.last_accepted.get(controller) else -1) < sequence
+}
+
+pub spec fn was_recorded(
+  before: Cellar,
+  after: Cellar,
+  controller: Name,
+  reading: Reading,
+  at: Uptime,
+  receipt: Receipt,
+) -> Bool {
+  after.now == max(before.now, at)
+    and after.last_accepted.get(controller) == reading.sequence
+    and before.batches.get(controller) is some(earlier)
+    and after.batches.get(controller) is some(batch)
+    and took_reading(earlier, batch, reading, after.now)
+    and receipt.batch == batch.name
+    and receipt.target == batch.ramp.target
+    and describes(receipt.progress, earlier, batch)
+    and leaves_others_alone(before, after, controller)
 }
 
 // Whether `rejection` tells the controller where it stands.
@@ -105,17 +158,9 @@ pub fn Cellar.tick(edit self, at: Uptime) {
 
 pub fn Cellar.load(edit self, name: Name, controller: Name, schedule: Schedule, at: Uptime)
     fails Refusal {
-  // A batch is loaded exactly when its name and its controller are free, and there's room.
-  claim succeeds
-    == (not has_batch(old self, name)
-      and not old @batches.has(controller)
-      and old @batches.size < 64)
+  claim succeeds == can_load(old self, name, controller)
   claim if fails { identical(self, old self) }
-  claim if succeeds {
-    @now == max(old @now, at)
-      and is_new(@batches[controller], name, schedule, @now)
-      and leaves_others_alone(old self, self, controller)
-  }
+  claim if succeeds { was_loaded(old self, self, name, controller, schedule, at) }
 
   if @controller_of(name) is not none { fail :name_taken }
   if @batches.has(controller) { fail :controller_in_use }
@@ -127,15 +172,9 @@ pub fn Cellar.load(edit self, name: Name, controller: Name, schedule: Schedule, 
 // Returns the controller that's now free. Its last sequence number is kept, so that a late packet
 // about this batch can't get into the next.
 pub fn Cellar.remove(edit self, name: Name) -> Name fails Refusal {
-  // The batch of that name goes, if there is one, and nothing else does.
   claim succeeds == has_batch(old self, name)
   claim if fails { identical(self, old self) }
-  claim if succeeds {
-    (old @batches)[result].name == name
-      and not @batches.has(result)
-      and leaves_others_alone(old self, self, result)
-      and @now == old @now
-  }
+  claim if succeeds { was_removed(old self, self, name, result) }
 
   controller = @controller_of(name) else fail :no_such_batch
   @batches.retain((key, _) => key != controller)
@@ -151,27 +190,13 @@ pub fn Cellar.check_reading(self, controller: Name, sequence: Sequence) fails Re
 
 pub fn Cellar.record(edit self, controller: Name, reading: Reading, at: Uptime) -> Receipt
     fails Rejection {
-  // A reading is accepted exactly when there's a batch for it and its number is above the last.
-  claim succeeds
-    == (old @batches.has(controller)
-      and (old @last_accepted.get(controller) else -1) < reading.sequence)
+  claim succeeds == is_fresh(old self, controller, reading.sequence)
   claim if fails rejection {
     identical(self, old self) and explains(rejection, self, controller)
   }
 
   claim if succeeds {
-    @now == max(old @now, at)
-      and @last_accepted.get(controller) == reading.sequence
-      and took_reading((old @batches)[controller], @batches[controller], reading, @now)
-      and result.batch == @batches[controller].name
-      and result.target == @batches[controller].ramp.target
-      and describes(result.progress, (old @batches)[controller], @batches[controller])
-  }
-
-  // No other controller's batch changes, and nor does its last number.
-  claim leaves_others_alone(old self, self, controller)
-  claim every other: Name {
-    other == controller or @last_accepted.get(other) == (old @last_accepted).get(other)
+    was_recorded(old self, self, controller, reading, at, result)
   }
 
   @check_reading(controller, reading.sequence)

@@ -4,8 +4,11 @@ import bytes { Bytes }
 import error
 import tasks
 import server/state_machine
-import ./batch { Entry, Reading }
-import ./cellar { Cellar, Receipt, Refusal, Rejection }
+import ./batch { Batch, Entry, Reading }
+import ./cellar {
+  Cellar, Receipt, Refusal, Rejection, can_load, explains, has_batch, is_fresh, was_loaded,
+  was_recorded, was_removed,
+}
 import ./report
 import ./run_clock { RunClock }
 import ./schedule { Schedule }
@@ -65,6 +68,19 @@ fn keep_time(clock: RunClock) {
 // A command that fails here isn't logged, so stray readings and an idle server leave the disk
 // alone.
 fn precheck(cellar: Cellar, command: Command) fails Denial {
+  claim never panics
+
+  // It only turns away a reading that the Cellar would, or a tick with no batch to time.
+  claim succeeds == match command {
+    :record(controller, reading, _) => is_fresh(cellar, controller, reading.sequence)
+    :tick(_) => cellar.batches.size > 0
+    :load(_, _, _, _) | :remove(_) => true
+  }
+
+  claim if command is :record(controller, _, _) and fails denial {
+    denial is :rejected(rejection) and explains(rejection, cellar, controller)
+  }
+
   match command {
     :record(controller, reading, _) => cellar.check_reading(controller, reading.sequence) catch e {
       fail :rejected(e)
@@ -74,7 +90,51 @@ fn precheck(cellar: Cellar, command: Command) fails Denial {
   }
 }
 
+spec fn is_no_further_back(before: Batch, then: Uptime, after: Batch, now: Uptime) -> Bool {
+  after.name == before.name
+    and after.schedule == before.schedule
+    and after.readings.size >= before.readings.size
+    and (after.is_finished or not before.is_finished)
+    and after.step_index >= before.step_index
+    and if after.step_index == before.step_index { after.elapsed(now) >= before.elapsed(then) }
+}
+
 fn execute(edit cellar: Cellar, command: Command) -> Answer fails Denial {
+  claim never panics
+  claim if fails { identical(cellar, old cellar) }
+
+  // Each command is carried out if it's allowed, with its own arguments and time.
+  claim if command is :load(name, controller, schedule, at) {
+    succeeds == can_load(old cellar, name, controller)
+      and if succeeds {
+        was_loaded(old cellar, cellar, name, controller, schedule, at)
+      }
+  }
+
+  claim if command is :remove(name) {
+    succeeds == has_batch(old cellar, name)
+      and if succeeds {
+        result is :removed(controller) and was_removed(old cellar, cellar, name, controller)
+      }
+  }
+
+  claim if command is :record(controller, reading, at) {
+    succeeds == is_fresh(old cellar, controller, reading.sequence)
+      and if succeeds {
+        result is :recorded(receipt)
+          and was_recorded(old cellar, cellar, controller, reading, at, receipt)
+      }
+  }
+
+  claim if command is :tick(at) { succeeds and cellar.now == max((old cellar).now, at) }
+
+  // Whatever the command is, no batch is lost or set back, unless the brewer removes it by name.
+  claim every controller, before in (old cellar).batches {
+    command == :remove(before.name)
+      or (cellar.batches.get(controller) is some(after)
+        and is_no_further_back(before, (old cellar).now, after, cellar.now))
+  }
+
   match command {
     :load(batch, controller, schedule, at) => {
       cellar.load(batch, controller, schedule, at) catch e { fail :refused(e) }
@@ -91,6 +151,8 @@ fn execute(edit cellar: Cellar, command: Command) -> Answer fails Denial {
 }
 
 fn look_up(cellar: Cellar, query: Query) -> Found {
+  claim never panics
+
   match query {
     :now => :now(cellar.now)
     :status => :status(
