@@ -1,6 +1,8 @@
 // Compares the Cellar with a plain model, which is written from the rules in NOTES.md and calls
 // none of the real code. It counts in seconds and in ten-thousandths, and has one batch to a tank.
 import random
+import time
+import ./report
 import ./schedule { Step }
 
 type Tank = left | right
@@ -20,29 +22,42 @@ type Action = report(Tank, Jump, Wobble, Pause) | tick(Pause) | reload(Tank)
 
 data ModelStep { goal: Int, minimum: Int, rate: Int }
 
-const model_steps: List<ModelStep> = [
+const three_steps: List<ModelStep> = [
   ModelStep { goal: 190_000, minimum: 1_800, rate: 5_000 },
   ModelStep { goal: 190_500, minimum: 0, rate: 700 },
   ModelStep { goal: -10_000, minimum: 3_600, rate: 30_000 },
 ]
 
 data ModelBatch {
+  steps: List<ModelStep>,
   steps_done: Int = 0,
   elapsed: Int = 0,
+  silence: Int = 0,
   ramp_time: Int = 0,
   target: Int = 180_000,
   gravities: List<Int> = [],
   readings_in_step: Int = 0,
 }
 
+fn ModelBatch.step_index(self) -> Int { min(@steps_done, @steps.size - 1) }
+
+fn ModelBatch.is_finished(self) -> Bool { @steps_done == @steps.size }
+
+fn ModelBatch.is_stable(self) -> Bool {
+  last_three = @gravities.last_items(3)
+  last_three.all(a => last_three.all(b => a - b <= 2))
+}
+
 fn ModelBatch.pass(edit self, seconds: Int) {
   @elapsed += seconds
+  @silence += seconds
   @ramp_time += seconds
 }
 
 fn ModelBatch.take_reading(edit self, gravity: Int) {
-  step = model_steps[min(@steps_done, 2)]
+  step = @steps[@step_index()]
   @gravities.push(gravity)
+  @silence = 0
   @readings_in_step += 1
 
   distance = step.goal - @target
@@ -50,11 +65,9 @@ fn ModelBatch.take_reading(edit self, gravity: Int) {
   @target += move * distance.sign()
   if move > 0 or distance == 0 { @ramp_time = 0 }
 
-  last_three = @gravities.last_items(3)
-  is_stable = last_three.all(a => last_three.all(b => a - b <= 2))
-  if @steps_done < 3 and @elapsed >= step.minimum and @readings_in_step >= 3 and is_stable {
+  if not @is_finished() and @elapsed >= step.minimum and @readings_in_step >= 3 and @is_stable() {
     @steps_done += 1
-    if @steps_done < 3 {
+    if not @is_finished() {
       @elapsed = 0
       @ramp_time = 0
       @readings_in_step = 0
@@ -62,22 +75,47 @@ fn ModelBatch.take_reading(edit self, gravity: Int) {
   }
 }
 
-fn load_tank(edit cellar: Cellar, tank: Tank) {
-  steps = model_steps.map(step => Step {
-    name: "rest",
-    target: units.Celsius.units(step.goal),
-    minimum_time: 1s * step.minimum,
-    ramp_rate: units.Celsius.units(step.rate),
+fn ModelBatch.state(self) -> Str {
+  if @is_finished() { return "finished" }
+  if @elapsed < @steps[@step_index()].minimum { return "waiting_for_time" }
+  if @readings_in_step >= 3 and not @is_stable() { return "waiting_for_gravity" }
+  "waiting_for_readings"
+}
+
+fn ModelBatch.status_line(self, tank: Tank) -> Text {
+  step = @steps[@step_index()]
+  var line = "{tank.name} controller={tank.name} step={@step_index() + 1}/{@steps.size}"
+  line.add(" name=rest-{@step_index()} state={@state()}")
+  line.add(" elapsed={time_text(@elapsed)} minimum={time_text(step.minimum)}")
+  line.add(" target={degrees_text(@target)} goal={degrees_text(step.goal)}")
+  line.add(" readings={@gravities.size}")
+  if @gravities.last() is some(gravity) {
+    line.add(" temperature=18 gravity=1.0{gravity - 10_000} silent={time_text(@silence)}")
+  }
+
+  line
+}
+
+fn time_text(seconds: Int) -> Text { time.format_duration(1s * seconds) }
+
+fn degrees_text(count: Int) -> Text { units.Celsius.units(count).text().without_trailing_zeros() }
+
+fn load_tank(edit cellar: Cellar, tank: Tank, model_steps: [ModelStep] = three_steps) {
+  steps = List.filled_by(model_steps.size, i => Step {
+    name: "rest-{i}",
+    target: units.Celsius.units(model_steps[i].goal),
+    minimum_time: 1s * model_steps[i].minimum,
+    ramp_rate: units.Celsius.units(model_steps[i].rate),
   })
 
   cellar.load(tank.name, tank.name, Schedule { tolerance: 0.0002, start: 18, steps }, cellar.now)
 }
 
 // Returns how many steps each tank's batch has done.
-fn compare(actions: [Action]) -> List<Int> {
+fn compare(steps: List<ModelStep>, actions: [Action]) -> List<Int> {
   var cellar = Cellar.new(), now = 0
-  var models = [ModelBatch {}, ModelBatch {}], last_accepted: [Int?; 2] = [none, none]
-  for tank in Tank.all { load_tank(edit cellar, tank) }
+  var models = [ModelBatch { steps }, ModelBatch { steps }], last_accepted: [Int?; 2] = [none, none]
+  for tank in Tank.all { load_tank(edit cellar, tank, steps) }
 
   for action in actions {
     match action {
@@ -109,38 +147,57 @@ fn compare(actions: [Action]) -> List<Int> {
       }
       :reload(tank) => {
         expect cellar.remove(tank.name) == tank.name
-        load_tank(edit cellar, tank)
-        models[Int(tank)] = ModelBatch {}
+        load_tank(edit cellar, tank, steps)
+        models[Int(tank)] = ModelBatch { steps }
       }
     }
 
     for tank in Tank.all {
-      expect_same(cellar.batches[tank.name], cellar.now, models[Int(tank)])
+      expect_same(tank, cellar.batches[tank.name], cellar.now, models[Int(tank)])
     }
   }
 
   models.map(model => model.steps_done)
 }
 
-fn expect_same(batch: Batch, now: Uptime, model: ModelBatch) {
-  expect batch.step_index == min(model.steps_done, 2)
-  expect batch.is_finished == (model.steps_done == 3)
+fn expect_same(tank: Tank, batch: Batch, now: Uptime, model: ModelBatch) {
+  expect batch.step_index == model.step_index()
+  expect batch.is_finished == model.is_finished()
   expect batch.elapsed(now) == 1s * model.elapsed
   expect batch.target().units == model.target
   expect batch.readings.map(entry => entry.reading.gravity.units) == model.gravities
+  expect report.status_line(batch, tank.name, now) == model.status_line(tank)
 }
 
-test "the cellar agrees with the model" (actions: List<Action>) { _ = compare(actions) }
+test "the cellar agrees with the model" (actions: List<Action>) {
+  _ = compare(three_steps, actions)
+}
 
 // Generated lists are mostly too short to get through a schedule.
-test "the cellar agrees with the model through whole schedules" (seed: u64) {
-  var rng = random.new(seed)
+fn compare_to_the_end(steps: List<ModelStep>, edit rng: random.Rng) {
   actions = List.filled_by<Action>(
     300,
     _ => :report(Tank.all[rng.below(2)], rng.below(4) - 1, rng.below(4), Pause.all[rng.below(4)]),
   )
-  ending = Tank.all.flat_map(tank => List.filled<Action>(9, :report(tank, 1, 0, :night)))
-  expect compare(actions + ending) == [3, 3]
+  ending =
+    Tank.all.flat_map(tank => List.filled<Action>(3 * steps.size, :report(tank, 1, 0, :night)))
+  expect compare(steps, actions + ending) == [steps.size, steps.size]
+}
+
+test "the cellar agrees with the model through whole schedules" (seed: u64) {
+  var rng = random.new(seed)
+  compare_to_the_end(three_steps, edit rng)
+}
+
+test "the cellar agrees with the model on schedules of up to twelve steps" (seed: u64) {
+  var rng = random.new(seed)
+  steps = List.filled_by(1 + rng.below(12), _ => ModelStep {
+    goal: rng.below(300_000) - 20_000,
+    minimum: [0, 1, 1_800, 3_600, 100_000][rng.below(5)],
+    rate: [1, 700, 5_000, 2_000_000][rng.below(4)],
+  })
+
+  compare_to_the_end(steps, edit rng)
 }
 
 test "a command that arrives out of order doesn't turn time back" {

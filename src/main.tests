@@ -5,6 +5,7 @@ import ./scene {
   Stop, ask, elapsed, load_pale, restart, saved_sequences, send, status, stop, target_in,
   with_server,
 }
+import ./units
 
 with scenarios
 
@@ -210,6 +211,38 @@ test "a batch goes through its schedule, with a restart between any two readings
       `info: step changed from="primary" to="rest" batch="pale" controller="fv1"`,
       `info: schedule finished from="rest" batch="pale" controller="fv1"`,
     ]
+  })
+}
+
+// The rates are too slow to reach the goals, so after the first step, target and goal differ.
+test "STATUS tells of the current step, all the way to the cold crash" {
+  with_server(() => {
+    how = each(Stop.all)
+    steps = "primary,18,10s,1 rise,21,20s,4 diacetyl,22,30s,8 lager,10,40s,30 crash,-1,50s,60"
+    expect ask("LOAD pils fv1 0.001 18 {steps}") == "OK"
+    expected = [
+      ("step=1/5 name=primary", "minimum=10s", "goal=18 readings=1"),
+      ("step=2/5 name=rise", "minimum=20s", "goal=21 readings=4"),
+      ("step=3/5 name=diacetyl", "minimum=30s", "goal=22 readings=7"),
+      ("step=4/5 name=lager", "minimum=40s", "goal=10 readings=10"),
+      ("step=5/5 name=crash", "minimum=50s", "goal=-1 readings=13"),
+    ]
+    for i, (step, minimum, goal) in expected {
+      wait(5s)
+      target = units.format_celsius(target_in(send("READING fv1 {3 * i} 17.5 1.012")))
+      before = ask("STATUS")
+      expect before
+        == "OK 1\npils controller=fv1 {step} state=waiting_for_time elapsed=5s {minimum} target={target} {goal} temperature=17.5 gravity=1.0120 silent=0s"
+      restart(how)
+      expect ask("STATUS") == before
+
+      wait(50s)
+      for n in 1..=2 {
+        expect send("READING fv1 {3 * i + n} 17.5 1.011").starts_with("HOLD ")
+      }
+    }
+
+    expect ask("STATUS").contains(" step=5/5 name=crash state=finished elapsed=55s minimum=50s ")
   })
 }
 
