@@ -1,10 +1,12 @@
 #!/usr/bin/env python3
-"""Runs the built server on real sockets: fills it, floods it, kills it and starts it again.
+"""Runs the built server on real sockets: fills it, floods it, and restarts it both ways.
 
 All 64 batches are loaded, each with the longest line allowed. FULL_BATCHES says how many of them
-get more readings than a batch keeps. It's 1 by default, since 64 takes minutes.
+get more readings than a batch keeps. It's 1 by default, since 64 takes minutes. The last batch is
+restarted in the middle of a ramp, unless it's one of those.
 """
 import os
+import signal
 import socket
 import subprocess
 import time
@@ -64,15 +66,46 @@ def flood():
     raise AssertionError("no reply after the flood")
 
 
-def without_times(status):
-    return [[w for w in line.split() if not w.startswith(("elapsed=", "silent="))] for line in status]
+def start_ramp(name):
+    """Ends the batch's first step, and leaves its target partway to the next one's."""
+    with controller() as udp:
+        for sequence in range(4):
+            time.sleep(0.4)
+            udp.send(f"READING {name} {sequence} 18 1.01".encode())
+            reply = udp.recv(256).split()
+    assert reply[:2] == [b"HOLD", b"3"] and 18 < float(reply[2]) < 99, reply
+
+
+def status_after_tick():
+    """The clock is saved every ten seconds, so the status that this returns stands for that long."""
+    before = ask("STATUS")
+    for _ in range(600):
+        time.sleep(0.1)
+        if (status := ask("STATUS")) != before:
+            return status
+    raise AssertionError("the clock stands still")
+
+
+def restart(server, stop, exit_code, readings):
+    status = status_after_tick()
+    stop(server)
+    assert server.wait(30) == exit_code
+    server = start()
+    after = ask("STATUS")
+    assert after == status, [pair for pair in zip(status, after) if pair[0] != pair[1]]
+    assert ask("READINGS ale-0") == readings
+    return server
 
 
 def main():
     server = start()
     for n in range(64):
-        line = f"LOAD ale-{n} fv{n} 0.001 18" + " s,18,1d,1" * 406
+        goal = 18 if n < FULL_BATCHES else 99
+        line = f"LOAD ale-{n} fv{n} 0.001 18 s,18,0s,1" + f" s,{goal},1d,9" * 405
         assert ask(line.ljust(4_096)) == ["OK"]
+
+    if FULL_BATCHES < 64:
+        start_ramp("fv63")
 
     began = time.monotonic()
     for n in range(FULL_BATCHES):
@@ -83,12 +116,11 @@ def main():
     status, readings = ask("STATUS"), ask("READINGS ale-0")
     assert status[0] == "OK 64" and readings[0] == f"OK {KEPT}"
     assert [int(line.split()[0]) for line in readings[1:]] == list(range(SENT - KEPT, SENT))
+    assert [line.split()[2] for line in (status[1], status[64])] == ["step=2/406"] * 2
 
-    server.kill()
-    server.wait()
-    server = start()
-    assert without_times(ask("STATUS")) == without_times(status)
-    assert ask("READINGS ale-0") == readings
+    # After a kill, the log is run again. After SIGTERM, everything comes from the snapshot.
+    server = restart(server, subprocess.Popen.kill, -signal.SIGKILL, readings)
+    server = restart(server, subprocess.Popen.terminate, 0, readings)
 
     server.terminate()
     assert server.wait(30) == 0
