@@ -2,7 +2,9 @@
 import random
 import tasks
 import test_peers
-import server/scenarios { checkpoint, power_loss, set_disk_fault, start, wait }
+import server/scenarios {
+  checkpoint, kill, power_loss, send_sigterm, set_disk_fault, start, start_build, wait,
+}
 import ./scene { ask, elapsed, load_pale, saved_sequences, send, status, target_in, with_server }
 import ./units { Celsius }
 
@@ -65,6 +67,63 @@ test "with a full disk, a reading has to be sent again, and reports go on" {
     wait(1m)
     expect send("READING fv1 1 18 1.05") == "HOLD 1 18"
     expect elapsed() >= 2m
+  })
+}
+
+// ## Snapshots
+
+// Leaves a batch partway along its second step's ramp, and one reading short of its third step.
+fn load_and_ramp() {
+  expect ask("LOAD pale fv1 0.001 18 primary,18,0s,1 rise,21,5s,9 crash,2,1d,1") == "OK"
+  for sequence in 1..=5 {
+    wait(3s)
+    expect send("READING fv1 {sequence} 18 1.010").starts_with("HOLD ")
+  }
+
+  expect status("step") == "2/3" and elapsed() == 6s and status("target") != "18"
+}
+
+// What STATUS and READINGS don't show has to have been kept too.
+fn expect_to_carry_on() {
+  expect send("READING fv1 5 18 1.010") == "STALE 5 {status("target")} 5"
+  expect send("READING fv1 6 18 1.010").starts_with("HOLD 6 ")
+  expect status("step") == "3/3"
+}
+
+test "whatever fails while a shutdown takes its snapshot, a batch is as it was" {
+  with_server(() => {
+    load_and_ramp()
+    (before, readings, target) = (elapsed(), ask("READINGS pale"), status("target"))
+    began_ms = checkpoint().at
+    simulate(() => {
+      send_sigterm()
+      start([])
+    })
+
+    power_loss()
+    start([])
+    expect ask("READINGS pale") == readings and status("target") == target
+
+    // A fault may leave the server running for long enough to save its clock again.
+    expect before <= elapsed() <= before + 1s + 1ms * (checkpoint().at - began_ms)
+    expect_to_carry_on()
+  })
+}
+
+test "a new build carries on after a shutdown, and after a crash waits for the old one" {
+  with_server(() => {
+    load_and_ramp()
+    before = ask("STATUS")
+    kill()
+    since = checkpoint()
+    start_build(1, [])
+    expect since.exit_codes() == [2]
+
+    start_build(0, [])
+    send_sigterm()
+    start_build(1, [])
+    expect ask("STATUS") == before
+    expect_to_carry_on()
   })
 }
 
