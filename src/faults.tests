@@ -60,7 +60,9 @@ test "with a full disk, a reading has to be sent again, and reports go on" {
     expect ask(load_pale) == "OK"
     set_disk_fault(:full)
     expect send("READING fv1 1 18 1.05") == "RETRY 1"
+    expect ask("LOAD stout fv2 0.001 20 primary,20,1d,1") == "ERR try_later"
     wait(1m)
+    expect ask("READINGS stout") == "ERR no_such_batch"
     expect status("readings") == "0"
 
     set_disk_fault(:ok)

@@ -48,6 +48,21 @@ test "a mistake keeps the connection open, and a line that isn't a command close
   })
 }
 
+test "the brewer may have 16 connections, and one that's idle for ten minutes is closed" {
+  with_server(() => {
+    for i in 0..16 {
+      expect write_bytes("idle-{i}", "STATUS\n", 1s).bytes() == "OK 0\n"
+    }
+
+    expect ask("STATUS") == "ERR try_later"
+    wait(9m + 50s)
+    expect write_bytes("idle-0", "STATUS\n", 1s).bytes() == "OK 0\n"
+    wait(20s)
+    expect write_bytes("idle-1", "", 1s).is_closed()
+    expect ask("STATUS") == "OK 0"
+  })
+}
+
 test "a shutdown doesn't wait for an idle connection" {
   with_server(() => {
     expect write_bytes("idle", "STATUS\n", 1s).bytes() == "OK 0\n"

@@ -5,6 +5,22 @@ test "a schedule is read in full" {
     == :load("pale", "fv1", Schedule { tolerance: 0.001, start: 18, steps: [primary, crash] })
 }
 
+test "any schedule is read exactly" (name: units.Name, controller: units.Name, schedule: Schedule) {
+  var line = "LOAD {name} {controller} {schedule.tolerance} {schedule.start}"
+  for step in schedule.steps {
+    minimum_time = time.format_duration(step.minimum_time)
+    line.add(" {step.name},{step.target},{minimum_time},{step.ramp_rate}")
+  }
+
+  expect parse(line) == :load(name, controller, schedule)
+}
+
+test "the longest schedule that fits on a line keeps all of its steps" {
+  steps = List.filled(406, Step { name: "s", target: 18, minimum_time: 24h, ramp_rate: 1 })
+  expect parse("LOAD pale fv1 0.001 18{" s,18,1d,1".repeat(406)}")
+    == :load("pale", "fv1", Schedule { tolerance: 0.001, start: 18, steps })
+}
+
 expect parse("") fails :unknown_command
 expect parse([0xff]) fails :unknown_command
 expect parse("STATUS pale") fails :bad_arguments
