@@ -17,6 +17,10 @@ data Datagram { sender: net.Peer, bytes: List<u8> }
 
 // Returns when it's canceled, or if the socket fails.
 pub fn serve(socket: net.Socket, clock: RunClock) {
+  // Anyone may send a datagram, so none can load or remove a batch.
+  claim never uses engine.load
+  claim never uses engine.remove
+
   tasks.workers<Datagram>(
     max_tasks: max_readings_at_once,
     limits: tasks.request_limits,
@@ -50,6 +54,15 @@ fn handle_datagram(socket: net.Socket, datagram: Datagram, clock: RunClock) {
 }
 
 fn answer_reading(controller: Name, reading: Reading, clock: RunClock) -> Text {
+  // The engine is given this reading once. The reply is HOLD exactly when it has been saved, and
+  // then has the target that the engine gave.
+  claim engine.record.calls.size == 1
+  claim before engine.record(from, given, _) { from == controller and given == reading }
+  claim if result.starts_with("HOLD") { engine.record returned _ }
+  claim every engine.record(_, _, _) returned receipt {
+    result == "HOLD {reading.sequence} {format_celsius(receipt.target)}"
+  }
+
   sequence = reading.sequence
   receipt = engine.record(controller, reading, clock.now()) catch e {
     return match e {
