@@ -14,10 +14,12 @@
 4. A repeated or late reading changes nothing.
 5. After a restart or a power cut, my batch has the same step, elapsed time, target and readings as before.
 6. My controller is never told to hold a temperature outside the range of my schedule.
+7. My batch takes every step of its schedule, and only the last one finishes it.
+8. Nothing that's done to another batch changes mine.
 
 ## Other rules
 - A batch doesn't wait for its target to reach the step's goal before it moves on. The next ramp starts from wherever the target has got to.
-- The target only moves at an accepted reading, and each move is rounded down to 0.0001 °C. So a very slow ramp with frequent readings can run below its rate.
+- The target only moves at an accepted reading, and each move is rounded down to 0.0001 °C. So a very slow ramp with frequent readings can run below its rate. Time that's too short for any move counts toward the next, so a move of 0.0001 °C can come just after a reply that had none.
 - One reply moves the target by at most an hour's ramp, however long the controller was silent. So a controller that reports less than hourly ramps more slowly.
 - The last step ends by the same rule as the others. The batch is then `finished`, and goes on taking readings and holding that step's target until it's removed.
 - A step's time starts when the batch is loaded or moves on, even if its controller is silent.

@@ -52,16 +52,43 @@ A request is a line of up to 4,096 bytes. The reply is `OK`, or `OK n` and then 
 The server holds 64 batches, each with its latest 100,000 readings. When all are that full, it needs about 1 GB of memory. NOTES.md has the finer rules.
 
 ## What's proved
-These are about the saved state, in src/cellar.stet, src/batch.stet and src/ramp.stet, and about the times that it's given.
+These are about the commands that change the saved state, and about the times that they're given.
+
+**Steps**
 - A batch moves on exactly when a reading arrives, the step's minimum time has passed, the step has had three readings, and the last three are within the tolerance of one another. It moves by one step, and the new step starts with no time and no readings.
-- A batch's target never moves faster than its step's ramp rate, or by more than an hour's ramp at once. It's never colder or warmer than everything in the schedule.
+- Only the last step finishes a batch.
+- No command loses a batch, or sets back its step, its time in that step or its number of readings, except the removal of that batch.
+
+**Targets**
+- At each reading, the target moves toward the current step's goal and never past it. It goes as far as the step's ramp rate allows, to within 0.0001 °C, and by no more than an hour's ramp at once.
+- Any two targets in one step differ by no more than the rate allows for the time between them, rounded up to 0.0001 °C. Within any one hour of a step, they differ by no more than the rate.
+- A target is never colder or warmer than everything in the schedule.
+
+**Readings**
 - A reading is accepted exactly when its controller has a batch and its number is above the last one accepted. Any other reading changes nothing, and that last number never goes down.
-- A reading never changes another controller's batch.
-- No input makes those rules, or the two parsers, panic.
+- An accepted reading is added after the earlier ones. They're all kept, except the oldest once there are 100,000.
+- A reading never changes another controller's batch or last number.
+- A controller is told `HOLD` only once the engine has taken its reading, and with the target that the engine gave. The code that handles datagrams can't load or remove a batch.
+
+**Loads and removals**
+- A batch is loaded exactly when its name and its controller are free and there's room. It starts at its first step and its start temperature, with no time and no readings. No two batches have the same name.
+- A removal deletes the batch of that name, if there is one.
+- Neither changes another batch or any controller's last number, and one that's refused changes nothing.
+
+**Restarts**
+- A snapshot reads back as the state that was written, with every step, time, target, reading and last number. A logged command reads back as the same command, with its time, and running it reads no clock or anything else outside the state.
+- That proof stops at the bytes. Stet's server/state_machine puts them on disk. It has its own proof that a command is saved before it's answered and is run again at a restart, but its snapshots are only tested. So the restart as a whole is only tested too.
+
+No input makes the commands, the queries, the `STATUS` lines or the two parsers panic. The proofs assume that memory doesn't run out. When it or the disk is short, a command that would be accepted may be refused.
+
+## What's checked at run time
+- The range of each number and the spelling of each name, as a request or a datagram is read.
+- That a snapshot keeps the rules on its types when it's read, such as the target's range and that no two batches share a name.
 
 ## What's only tested
-- That steps, elapsed time, targets and readings are the same after a restart, a kill or a power cut, and that nothing answered is lost when the disk fails. That's tested on a simulated machine, and with a kill of the built server.
-- That the clock counts running time, and ignores outages and changes of date.
-- That requests are parsed correctly and reach the right rule, and what replies, reports and logs say.
-- That earlier readings are kept, up to the limit.
+- That steps, elapsed time, targets and readings are the same after a shutdown, a kill, a power cut or an upgrade, and that nothing answered is lost when the disk fails. That's tested on a simulated machine. The built server is also killed and shut down with a full batch in it, and has to give the same `STATUS`, times included, and the same readings.
+- That the clock counts running time, carries on from its saved time, and ignores outages and changes of date.
+- That requests are parsed correctly and become the right command, which reason a refused load gives, and what the other replies and the logs say.
+- What `STATUS` and `READINGS` say. Whole `STATUS` lines are compared with a plain model after every command, on schedules of up to twelve steps.
+- The limits on the brewer's connections.
 - Several controllers on a network that loses, repeats and delays packets, and a flood of stray ones.

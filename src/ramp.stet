@@ -57,6 +57,7 @@ pub proof fn is_never_too_fast(history: [Sent], first: Sent, last: Sent, rate: R
     < rate.units * (last.at.micros() - first.at.micros())
   claim if last.at - first.at <= 1h { distance(first.ramp, last.ramp) <= rate.units }
 
+  // Each move pays with time of its own, and the first ramp had less than one unit's worth in hand.
   moves_add_up(history, rate, history.size - 1)
 }
 
