@@ -27,13 +27,17 @@ test "whatever fails, nothing that was answered is lost, and no reading counts t
     power_loss()
     start([])
 
+    // A reply may come after the controller has given up waiting.
+    late_reply = send("")
     is_saved = saved_sequences("pale") == ["1", "2", "3"]
     expect status("step") == if is_saved { "2/2" } else { "1/2" }
-    if reading_reply.starts_with("HOLD") { expect is_saved }
+    if reading_reply.starts_with("HOLD") or late_reply.starts_with("HOLD") { expect is_saved }
     if load_reply == "OK" { expect ask("READINGS stout") == "OK 0" }
     if load_reply == "ERR try_later" { expect ask("READINGS stout") == "ERR no_such_batch" }
 
-    expect send("READING fv1 3 18 1.010") == if is_saved { "STALE 3 18 3" } else { "HOLD 3 18" }
+    // On the old socket, another late reply could be taken for this one's.
+    resend_reply = send("READING fv1 3 18 1.010", "new-socket")
+    expect resend_reply == if is_saved { "STALE 3 18 3" } else { "HOLD 3 18" }
     power_loss()
     start([])
     expect saved_sequences("pale") == ["1", "2", "3"] and status("step") == "2/2"

@@ -16,7 +16,7 @@ pub fn ask(line: Str, connection: Str = "brewer") -> Text {
   reply.trim_end()
 }
 
-// Sends a datagram, as a controller, and returns the reply or "".
+// Sends a datagram, as a controller, and returns the reply or "". Given "", it only listens.
 pub fn send(datagram: Str, socket: Str = "controller") -> Text {
   udp_connect_to(socket, 8091)
   write_bytes(socket, datagram, 1s).bytes().utf8_lossy().trim_end()
