@@ -288,6 +288,20 @@ test "a ramp carries on after an outage from where it was" {
   })
 }
 
+test "a step that lasts as long as its ramp ends at its goal, with a reading every second" {
+  with_server(() => {
+    expect ask("LOAD pale fv1 0.001 18 rise,18.01,1m,0.6 crash,2,1d,1") == "OK"
+    for sequence in 1..=70 {
+      wait(800ms)  // Each call takes a tenth of a second.
+      expect send("READING fv1 {sequence} 18 1.01").starts_with("HOLD ")
+      if status("name") != "rise" { break }
+    }
+
+    expect status("name") == "crash"
+    expect status("target") == "18.01"
+  })
+}
+
 // ## Removing
 
 test "removing a batch frees its controller, whose old packets stay out of the next batch" {

@@ -15,6 +15,14 @@ test "frequent readings don't stop a slow ramp" {
   expect ramp.target == 18.01
 }
 
+test "frequent readings don't slow a ramp down" {
+  var rise = Ramp(18, 0s), lagering = Ramp(12, 0s)
+  for second in 1..=3_600 { rise = rise.toward(22, 0.5, 1s * second) }
+  for reading in 1..=5_760 { lagering = lagering.toward(2, 0.04, 15s * reading) }
+
+  expect (rise.target, lagering.target) == (18.5, 11.04)
+}
+
 test "time at the goal isn't saved up for a later move" {
   expect Ramp(18, 0s).toward(18, 1, 5h).toward(25, 1, 5h + 6m).target == 18.1
 }
