@@ -125,6 +125,7 @@ pub spec fn took_reading(before: Batch, after: Batch, reading: Reading, now: Upt
     and if after.step_index == before.step_index {
       after.step_began_at == before.step_began_at
         and after.step_gravities.size == min(before.step_gravities.size + 1, 3)
+        and ramp.wastes_no_time(before.ramp, after.ramp, step.target, step.ramp_rate, now)
     } else {
       // A new step starts with no time and no readings.
       after.step_began_at == now and after.ramp.since == now and after.step_gravities.size == 0

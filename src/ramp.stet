@@ -85,10 +85,66 @@ pub spec fn heads_for(
   is_on_the_way and (after.target == goal or is_prompt)
 }
 
+// On the way to the goal, a move only uses up the time that it's worth, to the microsecond. The
+// exception is a move that would have been more than an hour's worth.
+pub spec fn wastes_no_time(
+  before: Ramp,
+  after: Ramp,
+  goal: Temperature,
+  rate: RampRate,
+  now: Uptime,
+) -> Bool {
+  was_cut_short =
+    rate.units * (now.micros() - before.since.micros()) >= (rate.units + 1) * 1h.micros()
+  used = after.since.micros() - before.since.micros()
+  after.target == goal
+    or was_cut_short
+    or distance(before, after) * 1h.micros() > rate.units * (used - 1)
+}
+
+spec fn is_hourly_ramp(history: [Sent], goal: Temperature, rate: RampRate) -> Bool {
+  is_one_step(history, rate) and every i in 1..history.size {
+    history[i].at.micros() - history[i - 1].at.micros() <= 1h.micros()
+      and heads_for(history[i - 1].ramp, history[i].ramp, goal, rate, history[i].at)
+      and wastes_no_time(history[i - 1].ramp, history[i].ramp, goal, rate, history[i].at)
+  }
+}
+
+// With a reading at least every hour, a target that hasn't reached its goal has kept up with the
+// rate, to within a ten-thousandth of a degree in all and a microsecond for each reading.
+pub proof fn is_never_behind(
+  history: [Sent],
+  first: Sent,
+  last: Sent,
+  goal: Temperature,
+  rate: RampRate,
+) {
+  require is_hourly_ramp(history, goal, rate), history.first() == first, history.last() == last
+  require last.ramp.target != goal
+  claim (distance(first.ramp, last.ramp) + 1) * 1h.micros()
+    > rate.units * (last.at.micros() - first.at.micros() - history.size)
+
+  time_is_all_spent(history, goal, rate, history.size - 1)
+}
+
+proof fn time_is_all_spent(history: [Sent], goal: Temperature, rate: RampRate, count: Int) {
+  require is_hourly_ramp(history, goal, rate), 0 <= count < history.size
+  require history[count].ramp.target != goal
+
+  spec first = history[0].ramp
+  spec last = history[count].ramp
+  claim min(first.target, goal) <= last.target <= max(first.target, goal)
+  claim distance(first, last) * 1h.micros()
+    >= rate.units * (last.since.micros() - first.since.micros() - count)
+
+  if count > 0 { time_is_all_spent(history, goal, rate, count - 1) }
+}
+
 pub fn Ramp.toward(self, goal: Temperature, rate: RampRate, now: Uptime) -> Ramp {
   require now >= @since
   claim keeps_pace(self, result, rate, now)
   claim heads_for(self, result, goal, rate, now)
+  claim wastes_no_time(self, result, goal, rate, now)
 
   limit = allowed_change(rate, min(now - @since, longest_catch_up))
 
