@@ -19,7 +19,7 @@
 
 ## Other rules
 - A batch doesn't wait for its target to reach the step's goal before it moves on. The next ramp starts from wherever the target has got to.
-- The target only moves at an accepted reading, and each move is rounded down to 0.0001 °C. So a very slow ramp with frequent readings can run below its rate. Time that's too short for any move counts toward the next, so a move of 0.0001 °C can come just after a reply that had none.
+- The target only moves at an accepted reading. Each move is rounded down to 0.0001 °C, and what's rounded off counts toward the next. So one move can be up to 0.0001 °C more than its own time allows, though an hour's moves never are.
 - One reply moves the target by at most an hour's ramp, however long the controller was silent. So a controller that reports less than hourly ramps more slowly.
 - The last step ends by the same rule as the others. The batch is then `finished`, and goes on taking readings and holding that step's target until it's removed.
 - A step's time starts when the batch is loaded or moves on, even if its controller is silent.

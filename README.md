@@ -62,6 +62,7 @@ These are about the commands that change the saved state, and about the times th
 **Targets**
 - At each reading, the target moves toward the current step's goal and never past it. It goes as far as the step's ramp rate allows, to within 0.0001 °C, and by no more than an hour's ramp at once.
 - Any two targets in one step differ by no more than the rate allows for the time between them, rounded up to 0.0001 °C. Within any one hour of a step, they differ by no more than the rate.
+- With a reading at least every hour, a ramp keeps up with its rate until it reaches the goal, to within 0.0001 °C in all and a microsecond for each reading.
 - A target is never colder or warmer than everything in the schedule.
 
 **Readings**

@@ -33,7 +33,7 @@ data ModelBatch {
   steps_done: Int = 0,
   elapsed: Int = 0,
   silence: Int = 0,
-  ramp_time: Int = 0,
+  ramp_micros: Int = 0,
   target: Int = 180_000,
   gravities: List<Int> = [],
   readings_in_step: Int = 0,
@@ -51,7 +51,7 @@ fn ModelBatch.is_stable(self) -> Bool {
 fn ModelBatch.pass(edit self, seconds: Int) {
   @elapsed += seconds
   @silence += seconds
-  @ramp_time += seconds
+  @ramp_micros += seconds * 1_000_000
 }
 
 fn ModelBatch.take_reading(edit self, gravity: Int) {
@@ -61,15 +61,16 @@ fn ModelBatch.take_reading(edit self, gravity: Int) {
   @readings_in_step += 1
 
   distance = step.goal - @target
-  move = min(distance.abs(), step.rate * min(@ramp_time, 3_600) / 3_600)
-  @target += move * distance.sign()
-  if move > 0 or distance == 0 { @ramp_time = 0 }
+  earned = step.rate * @ramp_micros / 3_600_000_000
+  @target += min(distance.abs(), min(earned, step.rate)) * distance.sign()
+  @ramp_micros -= (earned * 3_600_000_000).ceil_div(step.rate)
+  if @target == step.goal { @ramp_micros = 0 }
 
   if not @is_finished() and @elapsed >= step.minimum and @readings_in_step >= 3 and @is_stable() {
     @steps_done += 1
     if not @is_finished() {
       @elapsed = 0
-      @ramp_time = 0
+      @ramp_micros = 0
       @readings_in_step = 0
     }
   }

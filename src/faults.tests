@@ -157,8 +157,10 @@ fn bad_network(seed: u64) -> test_peers.Schedule<Packet> {
   arrivals
 }
 
-// What a controller has been told.
-data Controller { accepted: List<Int> = [], target: Celsius = 18, told_at_ms: Int }
+data Told { target: Celsius, at_ms: Int }
+
+// What a controller has been told, the latest last.
+data Controller { accepted: List<Int> = [], told: List<Told> }
 
 test "controllers on a bad network get through their schedules, and are never ramped too fast" {
   with_server(() => {
@@ -167,7 +169,8 @@ test "controllers on a bad network get through their schedules, and are never ra
       expect ask("LOAD ale-{tank} fv{tank} 0.001 18 rise,19,1m,36 crash,17.5,1m,36") == "OK"
     }
 
-    var controllers = List.filled(tanks, Controller { told_at_ms: began_ms })
+    var controllers =
+      List.filled(tanks, Controller { told: [Told { target: 18, at_ms: began_ms }] })
     var arrivals = bad_network(each(1, 2, 3)), has_had_power_cut = false
     while arrivals.pop_soonest() is some((due_ms, Packet { tank, sequence })) {
       wait(1ms * max(began_ms + due_ms - checkpoint().at, 0))
@@ -182,21 +185,22 @@ test "controllers on a bad network get through their schedules, and are never ra
       now_ms = checkpoint().at
       reply = send("READING fv{tank} {sequence} 18 {gravity}", "fv{tank}")
       edit controller = controllers[tank]
+      held = controller.told[controller.told.size - 1].target
       if controller.accepted.last() is some(last) and sequence <= last {
-        expect reply == "STALE {sequence} {units.format_celsius(controller.target)} {last}"
+        expect reply == "STALE {sequence} {units.format_celsius(held)} {last}"
         continue
       }
 
-      // 36 degrees an hour is a ten-thousandth of a degree in 10 ms.
       expect reply.starts_with("HOLD {sequence} ")
       target = target_in(reply)
-      expect (target - controller.target).abs().units * 10 <= now_ms - controller.told_at_ms
-      if sequence <= 10 { expect target >= controller.target }  // It's too early to crash.
-      controller = Controller {
-        accepted: controller.accepted + [sequence],
-        target,
-        told_at_ms: now_ms,
+      for earlier in controller.told {
+        // 36 degrees an hour is a ten-thousandth of a degree in 10 ms.
+        expect (target - earlier.target).abs().units <= (now_ms - earlier.at_ms).ceil_div(10)
       }
+
+      if sequence <= 10 { expect target >= held }  // It's too early to crash.
+      controller.accepted.push(sequence)
+      controller.told.push(Told { target, at_ms: now_ms })
     }
 
     for tank, controller in controllers {

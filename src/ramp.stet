@@ -146,12 +146,12 @@ pub fn Ramp.toward(self, goal: Temperature, rate: RampRate, now: Uptime) -> Ramp
   claim heads_for(self, result, goal, rate, now)
   claim wastes_no_time(self, result, goal, rate, now)
 
-  limit = allowed_change(rate, min(now - @since, longest_catch_up))
+  time = now - @since
+  limit = allowed_change(rate, min(time, longest_catch_up))
+  target = if goal > @target { min(goal, @target + limit) } else { max(goal, @target - limit) }
 
-  // Let the time add up, or frequent readings would stop a slow ramp altogether.
-  if limit == 0 and @target != goal { return self }
-
-  Ramp(if goal > @target { min(goal, @target + limit) } else { max(goal, @target - limit) }, now)
+  // What was rounded off counts toward the next move, or frequent readings would slow the ramp.
+  Ramp(target, if target == goal { now } else { now - time_left_over(rate, time) })
 }
 
 // Rounds down, so that the ramp is never too fast.
@@ -159,4 +159,13 @@ fn allowed_change(rate: RampRate, time: Duration) -> Celsius {
   require 0s <= time <= longest_catch_up
 
   Celsius.units(rate.units * time.micros() / 1h.micros())
+}
+
+// The end of `time`, in which the ramp has gone less than a ten-thousandth of a degree further.
+fn time_left_over(rate: RampRate, time: Duration) -> Duration {
+  require time >= 0s
+
+  // Whole hours leave nothing over, and without them the product can't overflow.
+  hour = 1h.micros()
+  1us * (rate.units * (time.micros() % hour) % hour / rate.units)
 }
