@@ -61,7 +61,7 @@ These are about the commands that change the saved state, and about the times th
 
 **Targets**
 - At each reading, the target moves toward the current step's goal and never past it. It goes as far as the step's ramp rate allows, to within 0.0001 °C, and by no more than an hour's ramp at once.
-- Any two targets in one step differ by no more than the rate allows for the time between them, rounded up to 0.0001 °C. Within any one hour of a step, they differ by no more than the rate.
+- The targets of any two accepted readings in one step differ by no more than the rate allows for the time between them, rounded up to 0.0001 °C. If that's an hour or less, they differ by no more than the rate. This leaves out `STALE`, which repeats the last target, so the `HOLD` just after one can be up to an hour's ramp away.
 - With a reading at least every hour, a ramp keeps up with its rate until it reaches the goal, to within 0.0001 °C in all and a microsecond for each reading.
 - A target is never colder or warmer than everything in the schedule.
 
@@ -89,7 +89,7 @@ No input makes the commands, the queries, the `STATUS` lines or the two parsers 
 ## What's only tested
 - That steps, elapsed time, targets and readings are the same after a shutdown, a kill, a power cut or an upgrade, and that nothing answered is lost when the disk fails. That's tested on a simulated machine. The built server is also killed and shut down with a full batch in it, and has to give the same `STATUS`, times included, and the same readings.
 - That the clock counts running time, carries on from its saved time, and ignores outages and changes of date.
-- That requests are parsed correctly and become the right command, which reason a refused load gives, and what the other replies and the logs say.
+- That requests are parsed correctly and become the right command, which reason a refused load gives, how a target is written out, and what the other replies and the logs say.
 - What `STATUS` and `READINGS` say. Whole `STATUS` lines are compared with a plain model after every command, on schedules of up to twelve steps.
 - The limits on the brewer's connections.
 - Several controllers on a network that loses, repeats and delays packets, and a flood of stray ones.

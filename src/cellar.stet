@@ -169,8 +169,8 @@ pub fn Cellar.load(edit self, name: Name, controller: Name, schedule: Schedule, 
   @batches[controller] = Batch(name, schedule, @now)
 }
 
-// Returns the controller that's now free. Its last sequence number is kept, so that a late packet
-// about this batch can't get into the next.
+// Returns the controller that's now free. Its last sequence number is kept, so that a copy of one
+// of this batch's readings can't get into the next.
 pub fn Cellar.remove(edit self, name: Name) -> Name fails Refusal {
   claim succeeds == has_batch(old self, name)
   claim if fails { identical(self, old self) }

@@ -54,8 +54,8 @@ fn handle_datagram(socket: net.Socket, datagram: Datagram, clock: RunClock) {
 }
 
 fn answer_reading(controller: Name, reading: Reading, clock: RunClock) -> Text {
-  // The engine is given this reading once. The reply is HOLD exactly when it has been saved, and
-  // then has the target that the engine gave.
+  // The engine is given this reading once. The reply is HOLD exactly when the engine says that it
+  // was saved, and then has the target that the engine gave.
   claim engine.record.calls.size == 1
   claim before engine.record(from, given, _) { from == controller and given == reading }
   claim if result.starts_with("HOLD") { engine.record returned _ }

@@ -302,6 +302,19 @@ test "a step that lasts as long as its ramp ends at its goal, with a reading eve
   })
 }
 
+// NOTES.md asks the owner about this.
+test "after a silence, STALE repeats the old target, and the next HOLD makes up an hour's ramp" {
+  with_server(() => {
+    expect ask("LOAD pale fv1 0.001 18 rise,22,1d,1") == "OK"
+    expect send("READING fv1 7 18 1.05") == "HOLD 7 18"
+    wait(2h)
+    expect send("READING fv1 0 18 1.05") == "STALE 0 18 7"
+    expect send("READING fv1 8 18 1.05") == "HOLD 8 19"
+    wait(54m)
+    expect 19.9 <= target_in(send("READING fv1 9 18 1.05")) <= 19.9001
+  })
+}
+
 // ## Removing
 
 test "removing a batch frees its controller, whose old packets stay out of the next batch" {

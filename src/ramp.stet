@@ -36,7 +36,7 @@ pub spec fn keeps_pace(before: Ramp, after: Ramp, rate: RampRate, now: Uptime) -
     and has_no_time_saved(after, rate, now)
 }
 
-// A ramp as it was when a reading was answered.
+// A ramp as it was when a reading was accepted.
 pub data Sent { ramp: Ramp, at: Uptime }
 
 spec fn is_one_step(history: [Sent], rate: RampRate) -> Bool {
@@ -48,7 +48,7 @@ spec fn is_one_step(history: [Sent], rate: RampRate) -> Bool {
     }
 }
 
-// Take any two targets that a controller is sent in one step, however many readings come between.
+// Take the targets of any two accepted readings in one step, however many others come between.
 // They differ by no more than the rate allows for the time between them, rounded up to a
 // ten-thousandth of a degree. So within any one hour, they differ by no more than the rate.
 pub proof fn is_never_too_fast(history: [Sent], first: Sent, last: Sent, rate: RampRate) {
