@@ -22,7 +22,7 @@
 8. Nothing that's done to another batch changes mine.
 
 ## Other rules
-- The target only moves at an accepted reading. Each move is rounded down to 0.0001 °C, and what's rounded off counts toward the next. So one move can be up to 0.0001 °C more than its own time allows, though an hour's moves never are.
+- The target only moves at an accepted reading. Each move is rounded down to 0.0001 °C, and what's rounded off counts toward the next. So one move can be up to 0.0001 °C more than its own time allows, but that never adds up.
 - One reply moves the target by at most an hour's ramp, however long the controller was silent. So a controller that reports less than hourly ramps more slowly.
 - The last step ends by the same rule as the others. The batch is then `finished`, and goes on taking readings and holding that step's target until it's removed.
 - A step's time starts when the batch is loaded or moves on, even if its controller is silent.
