@@ -32,7 +32,7 @@ A controller sends `READING controller sequence temperature gravity`, in at most
 | Reply | Meaning |
 |-|-|
 | `HOLD sequence target` | The reading is saved. Hold this temperature. |
-| `STALE sequence target last` | The sequence isn't above `last`, the last one accepted, so nothing changed. A controller that has lost count should go on from `last` + 1. |
+| `STALE sequence target last` | The sequence isn't above `last`, the last one accepted, so nothing changed, and `target` is the one in force. A controller that has lost count should go on from `last` + 1. |
 | `IDLE sequence` | There's no batch on this controller. |
 | `RETRY sequence` | The reading may not have been saved, as when the disk is full. Keep the old target, and send it again. |
 | `ERR bad_sequence`, `ERR bad_temperature`, `ERR bad_gravity` | That number is unreadable or out of range, so nothing changed. |
@@ -61,7 +61,8 @@ These are about the commands that change the saved state, and about the times th
 
 **Targets**
 - At each reading, the target moves toward the current step's goal and never past it. It goes as far as the step's ramp rate allows, to within 0.0001 °C, and by no more than an hour's ramp at once.
-- The targets of any two accepted readings in one step differ by no more than the rate allows for the time between them, rounded up to 0.0001 °C. If that's an hour or less, they differ by no more than the rate. This leaves out `STALE`, which repeats the last target, so the `HOLD` just after one can be up to an hour's ramp away.
+- Only an accepted reading moves a target, and it's the only thing that's answered with `HOLD`. `STALE` repeats exactly the target in force, which is the one that the latest accepted reading set, or else the start temperature.
+- The targets of any two accepted readings in one step differ by no more than the rate allows for the time between them, rounded up to 0.0001 °C. If that's an hour or less, they differ by no more than the rate. So the rate is measured between moves, and a `STALE` in between makes no difference to it.
 - With a reading at least every hour, a ramp keeps up with its rate until it reaches the goal, to within 0.0001 °C in all and a microsecond for each reading.
 - A target is never colder or warmer than everything in the schedule.
 

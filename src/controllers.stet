@@ -63,6 +63,14 @@ fn answer_reading(controller: Name, reading: Reading, clock: RunClock) -> Text {
     result == "HOLD {reading.sequence} {format_celsius(receipt.target)}"
   }
 
+  // STALE repeats exactly the target that the engine says is in force.
+  claim if result.starts_with("STALE") { engine.record failed Rejection(:stale(_, _, _)) }
+  claim every engine.record(_, _, _) failed failure {
+    if failure is Rejection(:stale(_, last, target)) {
+      result == "STALE {reading.sequence} {format_celsius(target)} {last}"
+    }
+  }
+
   sequence = reading.sequence
   receipt = engine.record(controller, reading, clock.now()) catch e {
     return match e {

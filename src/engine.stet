@@ -135,6 +135,13 @@ fn execute(edit cellar: Cellar, command: Command) -> Answer fails Denial {
         and is_no_further_back(before, (old cellar).now, after, cellar.now))
   }
 
+  // Only an accepted reading from its own controller moves a batch's target, or uses up ramp time.
+  claim every controller, before in (old cellar).batches {
+    if cellar.batches.get(controller) is some(after) and after.ramp != before.ramp {
+      succeeds and command is :record(sender, _, _) and sender == controller
+    }
+  }
+
   match command {
     :load(batch, controller, schedule, at) => {
       cellar.load(batch, controller, schedule, at) catch e { fail :refused(e) }

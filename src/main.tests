@@ -302,7 +302,20 @@ test "a step that lasts as long as its ramp ends at its goal, with a reading eve
   })
 }
 
-// NOTES.md asks the owner about this.
+test "STALE repeats the target in force all along a ramp, and takes none of the ramp's time" {
+  with_server(() => {
+    expect ask("LOAD pale fv1 0.001 18 rise,22,1d,1") == "OK"
+    for sequence in 1..=3 {
+      wait(3m)
+      target = target_in(send("READING fv1 {sequence} 18 1.05"))
+      expect 0 <= target - (18 + units.Celsius.units(1_000 * sequence - 500)) <= 0.0002
+
+      wait(3m)
+      expect send("READING fv1 0 18 1.05") == "STALE 0 {units.format_celsius(target)} {sequence}"
+    }
+  })
+}
+
 test "after a silence, STALE repeats the old target, and the next HOLD makes up an hour's ramp" {
   with_server(() => {
     expect ask("LOAD pale fv1 0.001 18 rise,22,1d,1") == "OK"
