@@ -76,6 +76,11 @@ spec fn last_three_agree(batch: Batch) -> Bool {
   }
 }
 
+spec fn last_three_are_below(batch: Batch, limit: Gravity) -> Bool {
+  count = batch.readings.size
+  count >= 3 and every i in count - 3..count { batch.readings[i].reading.gravity <= limit }
+}
+
 // What it means for a batch to have been loaded at the time `now`, with nothing done since.
 pub spec fn is_new(batch: Batch, name: Name, schedule: Schedule, now: Uptime) -> Bool {
   batch.name == name
@@ -115,6 +120,7 @@ pub spec fn took_reading(before: Batch, after: Batch, reading: Reading, now: Upt
     and now - before.step_began_at >= step.minimum_time
     and before.step_gravities.size >= 2
     and last_three_agree(after)
+    and (if step.below is some(limit) { last_three_are_below(after, limit) })
   after.name == before.name
     and after.schedule == before.schedule
     and after.loaded_at == before.loaded_at
@@ -151,14 +157,17 @@ fn Batch.remember(edit self, reading: Reading, now: Uptime) {
   @step_gravities = @step_gravities.last_items(readings_to_compare - 1) + [reading.gravity]
 }
 
-pub type Wait = brewer | time | readings | gravity | nothing
+pub type Wait = brewer | time | readings | gravity | below | nothing
 
 // What keeps the batch at its step.
 pub fn Batch.waiting_for(self, now: Uptime) -> Wait {
   if @is_finished { return :brewer }
   if @elapsed(now) < @step().minimum_time { return :time }
   [a, b, c] = @step_gravities[..] else return :readings
-  if max(a, max(b, c)) - min(a, min(b, c)) > @schedule.tolerance { :gravity } else { :nothing }
+  highest = max(a, max(b, c))
+  if highest - min(a, min(b, c)) > @schedule.tolerance { return :gravity }
+  if @step().below is some(limit) and highest > limit { return :below }
+  :nothing
 }
 
 fn Batch.advance(edit self, now: Uptime) -> Progress {

@@ -20,7 +20,7 @@ table Pause | seconds: Int {
 
 type Action = report(Tank, Jump, Wobble, Pause) | tick(Pause) | reload(Tank)
 
-data ModelStep { goal: Int, minimum: Int, rate: Int }
+data ModelStep { goal: Int, minimum: Int, rate: Int, below: Int? = none }
 
 const three_steps: List<ModelStep> = [
   ModelStep { goal: 190_000, minimum: 1_800, rate: 5_000 },
@@ -48,6 +48,16 @@ fn ModelBatch.is_stable(self) -> Bool {
   last_three.all(a => last_three.all(b => a - b <= 2))
 }
 
+// The first of the step's conditions that isn't met.
+fn ModelBatch.unmet_condition(self) -> Str? {
+  step = @steps[@step_index()]
+  if step.below is some(limit) and @gravities.last_items(3).any(gravity => gravity > limit) {
+    return "below"
+  }
+
+  none
+}
+
 fn ModelBatch.pass(edit self, seconds: Int) {
   @elapsed += seconds
   @silence += seconds
@@ -66,7 +76,8 @@ fn ModelBatch.take_reading(edit self, gravity: Int) {
   @ramp_micros -= (earned * 3_600_000_000).ceil_div(step.rate)
   if @target == step.goal { @ramp_micros = 0 }
 
-  if not @is_finished() and @elapsed >= step.minimum and @readings_in_step >= 3 and @is_stable() {
+  is_due = @elapsed >= step.minimum and @readings_in_step >= 3 and @is_stable()
+  if not @is_finished() and is_due and @unmet_condition() is none {
     @steps_done += 1
     if not @is_finished() {
       @elapsed = 0
@@ -76,10 +87,11 @@ fn ModelBatch.take_reading(edit self, gravity: Int) {
   }
 }
 
-fn ModelBatch.state(self) -> Str {
+fn ModelBatch.state(self) -> Text {
   if @is_finished() { return "finished" }
   if @elapsed < @steps[@step_index()].minimum { return "waiting_for_time" }
   if @readings_in_step >= 3 and not @is_stable() { return "waiting_for_gravity" }
+  if @readings_in_step >= 3 and @unmet_condition() is some(name) { return "waiting_for_{name}" }
   "waiting_for_readings"
 }
 
@@ -94,6 +106,8 @@ fn ModelBatch.status_line(self, tank: Tank) -> Text {
     line.add(" temperature=18 gravity=1.0{gravity - 10_000} silent={time_text(@silence)}")
   }
 
+  if step.below is some(limit) { line.add(" below=1.0{limit - 10_000}") }
+
   line
 }
 
@@ -107,6 +121,7 @@ fn load_tank(edit cellar: Cellar, tank: Tank, model_steps: [ModelStep] = three_s
     target: units.Celsius.units(model_steps[i].goal),
     minimum_time: 1s * model_steps[i].minimum,
     ramp_rate: units.Celsius.units(model_steps[i].rate),
+    below: model_steps[i].below.map(limit => units.SpecificGravity.units(limit)),
   })
 
   cellar.load(tank.name, tank.name, Schedule { tolerance: 0.0002, start: 18, steps }, cellar.now)
@@ -199,6 +214,20 @@ test "the cellar agrees with the model on schedules of up to twelve steps" (seed
   })
 
   compare_to_the_end(steps, edit rng)
+}
+
+fn steps_with_conditions(edit rng: random.Rng) -> List<ModelStep> {
+  List.filled_by(1 + rng.below(6), _ => ModelStep {
+    goal: 180_000,
+    minimum: [0, 0, 1_800, 100_000][rng.below(4)],
+    rate: 5_000,
+    below: if rng.below(2) == 0 { 10_100 + rng.below(4) } else { none },
+  })
+}
+
+test "the cellar agrees with the model on steps with conditions" (seed: u64) {
+  var rng = random.new(seed)
+  compare_to_the_end(steps_with_conditions(edit rng), edit rng)
 }
 
 test "a command that arrives out of order doesn't turn time back" {

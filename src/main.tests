@@ -270,6 +270,24 @@ test "copies of one reading don't pass for stable gravity" {
   })
 }
 
+// ## Conditions
+
+test "below waits for three readings at or under its gravity, and a finished batch stays so" {
+  with_server(() => {
+    expect ask("LOAD stout fv2 0.001 18 primary,18,0s,1,below=1.012") == "OK"
+    for i, gravity in ["1.0121", "1.0120", "1.0120"] {
+      expect send("READING fv2 {i} 18 {gravity}") == "HOLD {i} 18"
+    }
+
+    restart(each(Stop.all))
+    expect status("state") == "waiting_for_below" and ask("STATUS").ends_with(" below=1.0120")
+    expect send("READING fv2 3 18 1.0120") == "HOLD 3 18"
+    expect status("state") == "finished"
+    expect send("READING fv2 4 18 1.020") == "HOLD 4 18"
+    expect status("state") == "finished"
+  })
+}
+
 // ## Ramps
 
 test "a ramp carries on after an outage from where it was" {

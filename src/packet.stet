@@ -2,7 +2,7 @@
 must not panic
 
 import ./batch { Reading }
-import ./units { Gravity, Name, Sequence, SpecificGravity, parse_temperature }
+import ./units { Name, Sequence, parse_gravity, parse_temperature }
 
 pub const max_size = 256
 
@@ -33,5 +33,3 @@ fn parse_reading(sequence: Str, temperature: Str, gravity: Str) -> Reading fails
 }
 
 fn parse_sequence(word: Str) -> Sequence? { Sequence.of(try word.to_int()) }
-
-fn parse_gravity(word: Str) -> Gravity? { Gravity.of(try SpecificGravity.read(word)) }

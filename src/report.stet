@@ -18,6 +18,8 @@ pub fn status_line(batch: Batch, controller: Name, now: Uptime) -> Text {
     fields.push("silent={format_time(batch.age(now) - latest.age)}")
   }
 
+  if step.below is some(limit) { fields.push("below={limit}") }
+
   fields.join(" ")
 }
 
@@ -29,6 +31,7 @@ table describe(wait: Wait) -> Str {
   :time                 => "waiting_for_time"
   :readings or :nothing => "waiting_for_readings"  // It takes a reading to move on.
   :gravity              => "waiting_for_gravity"
+  :below                => "waiting_for_below"
   :brewer               => "finished"
 }
 

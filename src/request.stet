@@ -3,7 +3,9 @@ must not panic
 
 import time
 import ./schedule { Schedule, Step }
-import ./units { MinimumTime, Name, RampRate, SpecificGravity, Tolerance, parse_temperature }
+import ./units {
+  MinimumTime, Name, RampRate, SpecificGravity, Tolerance, parse_gravity, parse_temperature,
+}
 
 pub type Request =
   | load(batch: Name, controller: Name, schedule: Schedule)
@@ -20,6 +22,9 @@ pub type Mistake =
   | bad_step
   | bad_minimum_time
   | bad_ramp_rate
+  | bad_below
+
+type Condition = below
 
 pub fn parse(line: [u8]) -> Request fails Mistake {
   text = line.utf8() else fail :unknown_command
@@ -47,15 +52,38 @@ fn parse_schedule(tolerance: Str, start: Str, steps: [Str]) -> Schedule fails Mi
   }
 }
 
-// A step is written as in "primary,19,72h,0.5".
+// A step is written as in "primary,19,72h,0.5", and then its conditions, as in ",below=1.015".
 fn parse_step(word: Str) -> Step fails Mistake {
-  [name, target, minimum_time, ramp_rate] = word.split(',').list()[..] else fail :bad_step
-  Step {
+  fields = word.split(',').list()
+  [name, target, minimum_time, ramp_rate, ..] = fields[..] else fail :bad_step
+  conditions = split_conditions(fields[4..])  // Its bad_step comes ahead of any bad value.
+  var step = Step {
     name: parse_name(name),
     target: parse_temperature(target) else fail :bad_temperature,
     minimum_time: parse_minimum_time(minimum_time) else fail :bad_minimum_time,
     ramp_rate: parse_ramp_rate(ramp_rate) else fail :bad_ramp_rate,
   }
+
+  for condition, value in conditions {
+    match condition {
+      :below => step.below = parse_gravity(value) else fail :bad_below
+    }
+  }
+
+  step
+}
+
+// Returns the text of each condition's value, in the order that they were written.
+fn split_conditions(fields: [Str]) -> Map<Condition, Text> fails Mistake {
+  var conditions = Map<Condition, Text>()
+  for field in fields {
+    (name, some(value)) = field.cut('=') else fail :bad_step
+    condition = Condition.from_name(name) else fail :bad_step
+    if conditions.has(condition) { fail :bad_step }
+    conditions[condition] = value
+  }
+
+  conditions
 }
 
 fn parse_tolerance(word: Str) -> Tolerance? { Tolerance.of(try SpecificGravity.read(word)) }

@@ -10,6 +10,7 @@ test "any schedule is read exactly" (name: units.Name, controller: units.Name, s
   for step in schedule.steps {
     minimum_time = time.format_duration(step.minimum_time)
     line.add(" {step.name},{step.target},{minimum_time},{step.ramp_rate}")
+    if step.below is some(limit) { line.add(",below={limit}") }
   }
 
   expect parse(line) == :load(name, controller, schedule)
@@ -34,3 +35,28 @@ expect parse("LOAD pale fv1 0.001 18 rest,190,1h,1") fails :bad_temperature
 expect parse("LOAD pale fv1 0.001 18 rest,19,72,1") fails :bad_minimum_time
 expect parse("LOAD pale fv1 0.001 18 rest,19,-1h,1") fails :bad_minimum_time
 expect parse("LOAD pale fv1 0.001 18 rest,19,1h,0") fails :bad_ramp_rate
+
+// ## Conditions
+
+fn with_conditions(conditions: Str) -> Step fails Mistake {
+  parse_step("primary,18,0s,1,{conditions}")
+}
+
+expect with_conditions("below=0.8").below == 0.8
+expect with_conditions("below=1.5").below == 1.5
+
+test "a condition's gravity is limited as a reading's is" {
+  expect with_conditions("below={each("0.7999", "1.5001", "1.01234", "", "1=1")}") fails :bad_below
+}
+
+test "an unknown or repeated condition, or one without =, makes a bad step" {
+  conditions = each("hops=3", "BELOW=1", "=1", "below=1,below=1", "below", "", "below=1,")
+  expect with_conditions(conditions) fails :bad_step
+}
+
+test "a bad step comes ahead of its bad values, which come leftmost first" {
+  expect with_conditions("below=9,hops=3") fails :bad_step
+  expect parse_step("primary!,190,72,0,hops=3") fails :bad_step
+  expect parse_step("primary,18,0s,0,below=9") fails :bad_ramp_rate
+  expect parse("LOAD pale fv1 0.001 18 a,18,0s,1,below=9 b,18,0s,1,hops=3") fails :bad_below
+}

@@ -1,8 +1,16 @@
 // What the brewer asks for a batch.
 import bytes { Bytes }
-import ./units { MinimumTime, Name, RampRate, Temperature, Tolerance }
+import ./units { Gravity, MinimumTime, Name, RampRate, Temperature, Tolerance }
 
-pub data Step { name: Name, target: Temperature, minimum_time: MinimumTime, ramp_rate: RampRate }
+pub data Step {
+  name: Name,
+  target: Temperature,
+  minimum_time: MinimumTime,
+  ramp_rate: RampRate,
+
+  // The conditions. A step doesn't end until all that it has are met.
+  below: Gravity? = none,  // Its last three readings are at or under this.
+}
 
 pub data Schedule {
   tolerance: Tolerance,

@@ -25,4 +25,6 @@ pub type Uptime = Duration where it >= 0s
 
 pub fn parse_temperature(text: Str) -> Temperature? { Temperature.of(try Celsius.read(text)) }
 
+pub fn parse_gravity(text: Str) -> Gravity? { Gravity.of(try SpecificGravity.read(text)) }
+
 pub fn format_celsius(degrees: Celsius) -> Text { degrees.text().without_trailing_zeros() }
