@@ -4,6 +4,7 @@ must not panic
 import bytes { Bytes }
 import ./ramp { Ramp }
 import ./schedule { Schedule, Step }
+import ./steady { Steady }
 import ./units { Gravity, Name, Sequence, Temperature, Uptime }
 
 // That's 69 days at a reading a minute. After that the oldest go, since refusing new ones would
@@ -28,6 +29,7 @@ pub type Batch {
   pub readonly is_finished: Bool = false,  // If so, it stays at its last step.
   pub readonly step_began_at: Uptime,
   pub readonly step_gravities: List<Gravity> = [],  // The latest of this step, oldest first.
+  pub readonly steady: Steady = Steady(),           // Only measured in a step with that condition.
   pub readonly ramp: Ramp,
   pub readonly readings: Deque<Entry> = Deque(),  // Oldest first.
 } where step_index < schedule.steps.size
@@ -91,6 +93,7 @@ pub spec fn is_new(batch: Batch, name: Name, schedule: Schedule, now: Uptime) ->
     and batch.ramp.target == schedule.start
     and batch.ramp.since == now
     and batch.readings.size == 0
+    and batch.steady == Steady()
 }
 
 // The new reading follows the earlier ones. Only a full batch loses one, and that's its oldest.
@@ -116,11 +119,13 @@ pub spec fn describes(progress: Progress, before: Batch, after: Batch) -> Bool {
 // What it means for a batch to have taken one more reading, at the time `now`.
 pub spec fn took_reading(before: Batch, after: Batch, reading: Reading, now: Uptime) -> Bool {
   step = before.schedule.steps[before.step_index]
+  steady = before.steady.after(reading.gravity, before.schedule.tolerance, now)
   is_due = not before.is_finished
     and now - before.step_began_at >= step.minimum_time
     and before.step_gravities.size >= 2
     and last_three_agree(after)
     and (if step.below is some(limit) { last_three_are_below(after, limit) })
+    and (if step.steady is some(needed) { steady.time >= needed })
   after.name == before.name
     and after.schedule == before.schedule
     and after.loaded_at == before.loaded_at
@@ -132,9 +137,13 @@ pub spec fn took_reading(before: Batch, after: Batch, reading: Reading, now: Upt
       after.step_began_at == before.step_began_at
         and after.step_gravities.size == min(before.step_gravities.size + 1, 3)
         and ramp.wastes_no_time(before.ramp, after.ramp, step.target, step.ramp_rate, now)
+        and (if step.steady is not none { after.steady == steady })
     } else {
       // A new step starts with no time and no readings.
-      after.step_began_at == now and after.ramp.since == now and after.step_gravities.size == 0
+      after.step_began_at == now
+        and after.ramp.since == now
+        and after.step_gravities.size == 0
+        and after.steady == Steady()
     }
 }
 
@@ -155,9 +164,12 @@ fn Batch.remember(edit self, reading: Reading, now: Uptime) {
   if @readings.size >= max_readings { @readings.pop_front() }
   @readings.push_back(Entry { reading, age: @age(now) })
   @step_gravities = @step_gravities.last_items(readings_to_compare - 1) + [reading.gravity]
+  if @step().steady is not none {
+    @steady = @steady.after(reading.gravity, @schedule.tolerance, now)
+  }
 }
 
-pub type Wait = brewer | time | readings | gravity | below | nothing
+pub type Wait = brewer | time | readings | gravity | below | steady | nothing
 
 // What keeps the batch at its step.
 pub fn Batch.waiting_for(self, now: Uptime) -> Wait {
@@ -167,6 +179,7 @@ pub fn Batch.waiting_for(self, now: Uptime) -> Wait {
   highest = max(a, max(b, c))
   if highest - min(a, min(b, c)) > @schedule.tolerance { return :gravity }
   if @step().below is some(limit) and highest > limit { return :below }
+  if @step().steady is some(needed) and @steady.time < needed { return :steady }
   :nothing
 }
 
@@ -180,6 +193,7 @@ fn Batch.advance(edit self, now: Uptime) -> Progress {
   @step_index += 1
   @step_began_at = now
   @step_gravities = []
+  @steady = Steady()
   @ramp = Ramp(@target(), now)  // The old step's time isn't spent at the new one's rate.
   :advanced(from, @step().name)
 }

@@ -1,3 +1,4 @@
+import ./report
 import ./units { Tolerance }
 
 fn pale_ale(tolerance: Tolerance = 0.002) -> Batch {
@@ -71,6 +72,20 @@ test "a batch that's full of readings drops the oldest, and still moves on" {
   batch.feed([1.01, 1.01, 1.01], 2h)
   expect batch.readings.size == 100_000 and batch.readings[0].reading.sequence == 3
   expect batch.step_index == 1
+}
+
+test "readings that are no longer kept still count toward the steady time" {
+  primary = Step { name: "primary", target: 10, minimum_time: 0s, ramp_rate: 1, steady: 48h }
+  var batch = Batch("lager", Schedule { tolerance: 0.001, start: 10, steps: [primary] }, 0s)
+  for sequence in 1..=172_800 {
+    _ = batch.accept(Reading { sequence, temperature: 10, gravity: 1.01 }, 1s * sequence)
+  }
+
+  line = report.status_line(batch, "fv3", 48h)
+  expect line.contains(" state=waiting_for_steady ") and line.contains(" readings=100000 ")
+  expect line.ends_with(" steady=47h59m59s/48h0m0s")
+  expect batch.accept(Reading { sequence: 172_801, temperature: 10, gravity: 1.01 }, 48h + 1s)
+    == :finished("primary")
 }
 
 test "a new step ramps at its own rate, from where the target had got to" {

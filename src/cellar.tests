@@ -20,13 +20,16 @@ table Pause | seconds: Int {
 
 type Action = report(Tank, Jump, Wobble, Pause) | tick(Pause) | reload(Tank)
 
-data ModelStep { goal: Int, minimum: Int, rate: Int, below: Int? = none }
+data ModelStep { goal: Int, minimum: Int, rate: Int, below: Int? = none, steady: Int? = none }
 
 const three_steps: List<ModelStep> = [
   ModelStep { goal: 190_000, minimum: 1_800, rate: 5_000 },
   ModelStep { goal: 190_500, minimum: 0, rate: 700 },
   ModelStep { goal: -10_000, minimum: 3_600, rate: 30_000 },
 ]
+
+// `elapsed` is the step's time when it came.
+data ModelReading { gravity: Int, elapsed: Int }
 
 data ModelBatch {
   steps: List<ModelStep>,
@@ -36,7 +39,7 @@ data ModelBatch {
   ramp_micros: Int = 0,
   target: Int = 180_000,
   gravities: List<Int> = [],
-  readings_in_step: Int = 0,
+  in_step: List<ModelReading> = [],
 }
 
 fn ModelBatch.step_index(self) -> Int { min(@steps_done, @steps.size - 1) }
@@ -48,6 +51,18 @@ fn ModelBatch.is_stable(self) -> Bool {
   last_three.all(a => last_three.all(b => a - b <= 2))
 }
 
+fn ModelBatch.steady_time(self) -> Int {
+  latest = @in_step.last() else return 0
+  var first = latest, gravities = Set<Int>()
+  for reading in reverse @in_step {
+    if gravities.any(other => (reading.gravity - other).abs() > 2) { break }
+    gravities.add(reading.gravity)
+    first = reading
+  }
+
+  latest.elapsed - first.elapsed
+}
+
 // The first of the step's conditions that isn't met.
 fn ModelBatch.unmet_condition(self) -> Str? {
   step = @steps[@step_index()]
@@ -55,6 +70,7 @@ fn ModelBatch.unmet_condition(self) -> Str? {
     return "below"
   }
 
+  if step.steady is some(needed) and @steady_time() < needed { return "steady" }
   none
 }
 
@@ -68,7 +84,7 @@ fn ModelBatch.take_reading(edit self, gravity: Int) {
   step = @steps[@step_index()]
   @gravities.push(gravity)
   @silence = 0
-  @readings_in_step += 1
+  @in_step.push(ModelReading { gravity, elapsed: @elapsed })
 
   distance = step.goal - @target
   earned = step.rate * @ramp_micros / 3_600_000_000
@@ -76,13 +92,13 @@ fn ModelBatch.take_reading(edit self, gravity: Int) {
   @ramp_micros -= (earned * 3_600_000_000).ceil_div(step.rate)
   if @target == step.goal { @ramp_micros = 0 }
 
-  is_due = @elapsed >= step.minimum and @readings_in_step >= 3 and @is_stable()
+  is_due = @elapsed >= step.minimum and @in_step.size >= 3 and @is_stable()
   if not @is_finished() and is_due and @unmet_condition() is none {
     @steps_done += 1
     if not @is_finished() {
       @elapsed = 0
       @ramp_micros = 0
-      @readings_in_step = 0
+      @in_step = []
     }
   }
 }
@@ -90,8 +106,8 @@ fn ModelBatch.take_reading(edit self, gravity: Int) {
 fn ModelBatch.state(self) -> Text {
   if @is_finished() { return "finished" }
   if @elapsed < @steps[@step_index()].minimum { return "waiting_for_time" }
-  if @readings_in_step >= 3 and not @is_stable() { return "waiting_for_gravity" }
-  if @readings_in_step >= 3 and @unmet_condition() is some(name) { return "waiting_for_{name}" }
+  if @in_step.size >= 3 and not @is_stable() { return "waiting_for_gravity" }
+  if @in_step.size >= 3 and @unmet_condition() is some(name) { return "waiting_for_{name}" }
   "waiting_for_readings"
 }
 
@@ -107,6 +123,9 @@ fn ModelBatch.status_line(self, tank: Tank) -> Text {
   }
 
   if step.below is some(limit) { line.add(" below=1.0{limit - 10_000}") }
+  if step.steady is some(needed) {
+    line.add(" steady={time_text(@steady_time())}/{time_text(needed)}")
+  }
 
   line
 }
@@ -122,6 +141,7 @@ fn load_tank(edit cellar: Cellar, tank: Tank, model_steps: [ModelStep] = three_s
     minimum_time: 1s * model_steps[i].minimum,
     ramp_rate: units.Celsius.units(model_steps[i].rate),
     below: model_steps[i].below.map(limit => units.SpecificGravity.units(limit)),
+    steady: model_steps[i].steady.map(seconds => 1s * seconds),
   })
 
   cellar.load(tank.name, tank.name, Schedule { tolerance: 0.0002, start: 18, steps }, cellar.now)
@@ -222,6 +242,7 @@ fn steps_with_conditions(edit rng: random.Rng) -> List<ModelStep> {
     minimum: [0, 0, 1_800, 100_000][rng.below(4)],
     rate: 5_000,
     below: if rng.below(2) == 0 { 10_100 + rng.below(4) } else { none },
+    steady: if rng.below(2) == 0 { [0, 1, 1_800, 41_800, 80_000][rng.below(5)] } else { none },
   })
 }
 

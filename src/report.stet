@@ -19,6 +19,9 @@ pub fn status_line(batch: Batch, controller: Name, now: Uptime) -> Text {
   }
 
   if step.below is some(limit) { fields.push("below={limit}") }
+  if step.steady is some(needed) {
+    fields.push("steady={format_pair(batch.steady.time, needed)}")
+  }
 
   fields.join(" ")
 }
@@ -32,6 +35,7 @@ table describe(wait: Wait) -> Str {
   :readings or :nothing => "waiting_for_readings"  // It takes a reading to move on.
   :gravity              => "waiting_for_gravity"
   :below                => "waiting_for_below"
+  :steady               => "waiting_for_steady"
   :brewer               => "finished"
 }
 
@@ -40,3 +44,7 @@ fn measurements(reading: Reading) -> Text {
 }
 
 fn format_time(length: Duration) -> Text { time.format_duration(length.round_down(1s)) }
+
+fn format_pair(so_far: Duration, needed: Duration) -> Text {
+  "{format_time(so_far)}/{format_time(needed)}"
+}

@@ -23,8 +23,9 @@ pub type Mistake =
   | bad_minimum_time
   | bad_ramp_rate
   | bad_below
+  | bad_steady
 
-type Condition = below
+type Condition = below | steady
 
 pub fn parse(line: [u8]) -> Request fails Mistake {
   text = line.utf8() else fail :unknown_command
@@ -67,6 +68,7 @@ fn parse_step(word: Str) -> Step fails Mistake {
   for condition, value in conditions {
     match condition {
       :below => step.below = parse_gravity(value) else fail :bad_below
+      :steady => step.steady = parse_minimum_time(value) else fail :bad_steady
     }
   }
 

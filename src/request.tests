@@ -11,6 +11,7 @@ test "any schedule is read exactly" (name: units.Name, controller: units.Name, s
     minimum_time = time.format_duration(step.minimum_time)
     line.add(" {step.name},{step.target},{minimum_time},{step.ramp_rate}")
     if step.below is some(limit) { line.add(",below={limit}") }
+    if step.steady is some(needed) { line.add(",steady={time.format_duration(needed)}") }
   }
 
   expect parse(line) == :load(name, controller, schedule)
@@ -49,8 +50,19 @@ test "a condition's gravity is limited as a reading's is" {
   expect with_conditions("below={each("0.7999", "1.5001", "1.01234", "", "1=1")}") fails :bad_below
 }
 
+test "conditions come in any order" {
+  step = with_conditions(each("steady=2d,below=1.015", "below=1.015,steady=2d"))
+  expect step.below == 1.015 and step.steady == 48h
+}
+
+test "a condition's time is limited as a minimum time is" {
+  expect with_conditions("steady=0s").steady == 0s
+  expect with_conditions("steady={each("", "-1h", "72", "99999y")}") fails :bad_steady
+}
+
 test "an unknown or repeated condition, or one without =, makes a bad step" {
   conditions = each("hops=3", "BELOW=1", "=1", "below=1,below=1", "below", "", "below=1,")
+  expect with_conditions("steady=1d,below=1,steady=2d") fails :bad_step
   expect with_conditions(conditions) fails :bad_step
 }
 
@@ -58,5 +70,7 @@ test "a bad step comes ahead of its bad values, which come leftmost first" {
   expect with_conditions("below=9,hops=3") fails :bad_step
   expect parse_step("primary!,190,72,0,hops=3") fails :bad_step
   expect parse_step("primary,18,0s,0,below=9") fails :bad_ramp_rate
+  expect with_conditions("below=9,steady=") fails :bad_below
+  expect with_conditions("steady=,below=9") fails :bad_steady
   expect parse("LOAD pale fv1 0.001 18 a,18,0s,1,below=9 b,18,0s,1,hops=3") fails :bad_below
 }

@@ -9,7 +9,8 @@ pub data Step {
   ramp_rate: RampRate,
 
   // The conditions. A step doesn't end until all that it has are met.
-  below: Gravity? = none,  // Its last three readings are at or under this.
+  below: Gravity? = none,       // Its last three readings are at or under this.
+  steady: MinimumTime? = none,  // Gravity has stayed within the tolerance for this long.
 }
 
 pub data Schedule {
