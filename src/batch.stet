@@ -3,6 +3,7 @@ must not panic
 
 import bytes { Bytes }
 import ./ramp { Ramp }
+import ./rest { Rest }
 import ./schedule { Schedule, Step }
 import ./steady { Steady }
 import ./units { Gravity, Name, Sequence, Temperature, Uptime }
@@ -30,6 +31,7 @@ pub type Batch {
   pub readonly step_began_at: Uptime,
   pub readonly step_gravities: List<Gravity> = [],  // The latest of this step, oldest first.
   pub readonly steady: Steady = Steady(),           // Only measured in a step with that condition.
+  pub readonly rest: Rest = Rest(),                 // Likewise.
   pub readonly ramp: Ramp,
   pub readonly readings: Deque<Entry> = Deque(),  // Oldest first.
 } where step_index < schedule.steps.size
@@ -94,6 +96,7 @@ pub spec fn is_new(batch: Batch, name: Name, schedule: Schedule, now: Uptime) ->
     and batch.ramp.since == now
     and batch.readings.size == 0
     and batch.steady == Steady()
+    and batch.rest == Rest()
 }
 
 // The new reading follows the earlier ones. Only a full batch loses one, and that's its oldest.
@@ -120,12 +123,14 @@ pub spec fn describes(progress: Progress, before: Batch, after: Batch) -> Bool {
 pub spec fn took_reading(before: Batch, after: Batch, reading: Reading, now: Uptime) -> Bool {
   step = before.schedule.steps[before.step_index]
   steady = before.steady.after(reading.gravity, before.schedule.tolerance, now)
+  rest = before.rest.after(reading.temperature, step.target, now)
   is_due = not before.is_finished
     and now - before.step_began_at >= step.minimum_time
     and before.step_gravities.size >= 2
     and last_three_agree(after)
     and (if step.below is some(limit) { last_three_are_below(after, limit) })
     and (if step.steady is some(needed) { steady.time >= needed })
+    and (if step.rest is some(needed) { rest.time >= needed })
   after.name == before.name
     and after.schedule == before.schedule
     and after.loaded_at == before.loaded_at
@@ -138,12 +143,14 @@ pub spec fn took_reading(before: Batch, after: Batch, reading: Reading, now: Upt
         and after.step_gravities.size == min(before.step_gravities.size + 1, 3)
         and ramp.wastes_no_time(before.ramp, after.ramp, step.target, step.ramp_rate, now)
         and (if step.steady is not none { after.steady == steady })
+        and (if step.rest is not none { after.rest == rest })
     } else {
       // A new step starts with no time and no readings.
       after.step_began_at == now
         and after.ramp.since == now
         and after.step_gravities.size == 0
         and after.steady == Steady()
+        and after.rest == Rest()
     }
 }
 
@@ -167,9 +174,13 @@ fn Batch.remember(edit self, reading: Reading, now: Uptime) {
   if @step().steady is not none {
     @steady = @steady.after(reading.gravity, @schedule.tolerance, now)
   }
+
+  if @step().rest is not none {
+    @rest = @rest.after(reading.temperature, @step().target, now)
+  }
 }
 
-pub type Wait = brewer | time | readings | gravity | below | steady | nothing
+pub type Wait = brewer | time | readings | gravity | below | steady | rest | nothing
 
 // What keeps the batch at its step.
 pub fn Batch.waiting_for(self, now: Uptime) -> Wait {
@@ -180,6 +191,7 @@ pub fn Batch.waiting_for(self, now: Uptime) -> Wait {
   if highest - min(a, min(b, c)) > @schedule.tolerance { return :gravity }
   if @step().below is some(limit) and highest > limit { return :below }
   if @step().steady is some(needed) and @steady.time < needed { return :steady }
+  if @step().rest is some(needed) and @rest.time < needed { return :rest }
   :nothing
 }
 
@@ -194,6 +206,7 @@ fn Batch.advance(edit self, now: Uptime) -> Progress {
   @step_began_at = now
   @step_gravities = []
   @steady = Steady()
+  @rest = Rest()
   @ramp = Ramp(@target(), now)  // The old step's time isn't spent at the new one's rate.
   :advanced(from, @step().name)
 }

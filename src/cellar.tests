@@ -11,6 +11,15 @@ type Tank = left | right
 type Jump = Int where -1 <= it <= 4
 type Wobble = Int where 0 <= it <= 3
 
+// Two of these are on the edges of a rest at 18 degrees, and two are just outside.
+table Warmth | units: Int {
+  cold       | 169_999
+  cool       | 170_000
+  at_goal    | 180_000
+  warm       | 190_000
+  hot        | 190_001
+}
+
 table Pause | seconds: Int {
   instant   | 0
   second    | 1
@@ -18,9 +27,16 @@ table Pause | seconds: Int {
   night     | 40_000
 }
 
-type Action = report(Tank, Jump, Wobble, Pause) | tick(Pause) | reload(Tank)
+type Action = report(Tank, Jump, Wobble, Warmth, Pause) | tick(Pause) | reload(Tank)
 
-data ModelStep { goal: Int, minimum: Int, rate: Int, below: Int? = none, steady: Int? = none }
+data ModelStep {
+  goal: Int,
+  minimum: Int,
+  rate: Int,
+  below: Int? = none,
+  steady: Int? = none,
+  rest: Int? = none,
+}
 
 const three_steps: List<ModelStep> = [
   ModelStep { goal: 190_000, minimum: 1_800, rate: 5_000 },
@@ -29,7 +45,7 @@ const three_steps: List<ModelStep> = [
 ]
 
 // `elapsed` is the step's time when it came.
-data ModelReading { gravity: Int, elapsed: Int }
+data ModelReading { gravity: Int, temperature: Int, elapsed: Int }
 
 data ModelBatch {
   steps: List<ModelStep>,
@@ -38,6 +54,7 @@ data ModelBatch {
   silence: Int = 0,
   ramp_micros: Int = 0,
   target: Int = 180_000,
+  temperature: Int = 0,
   gravities: List<Int> = [],
   in_step: List<ModelReading> = [],
 }
@@ -63,6 +80,19 @@ fn ModelBatch.steady_time(self) -> Int {
   latest.elapsed - first.elapsed
 }
 
+fn ModelBatch.rested_time(self) -> Int {
+  goal = @steps[@step_index()].goal
+  var total = 0
+  for i in 1..@in_step.size {
+    pair = @in_step[i - 1..i + 1]
+    if pair.all(reading => goal - 10_000 <= reading.temperature <= goal + 10_000) {
+      total += min(pair[1].elapsed - pair[0].elapsed, 3_600)
+    }
+  }
+
+  total
+}
+
 // The first of the step's conditions that isn't met.
 fn ModelBatch.unmet_condition(self) -> Str? {
   step = @steps[@step_index()]
@@ -71,6 +101,7 @@ fn ModelBatch.unmet_condition(self) -> Str? {
   }
 
   if step.steady is some(needed) and @steady_time() < needed { return "steady" }
+  if step.rest is some(needed) and @rested_time() < needed { return "rest" }
   none
 }
 
@@ -80,11 +111,12 @@ fn ModelBatch.pass(edit self, seconds: Int) {
   @ramp_micros += seconds * 1_000_000
 }
 
-fn ModelBatch.take_reading(edit self, gravity: Int) {
+fn ModelBatch.take_reading(edit self, gravity: Int, temperature: Int) {
   step = @steps[@step_index()]
   @gravities.push(gravity)
+  @temperature = temperature
   @silence = 0
-  @in_step.push(ModelReading { gravity, elapsed: @elapsed })
+  @in_step.push(ModelReading { gravity, temperature, elapsed: @elapsed })
 
   distance = step.goal - @target
   earned = step.rate * @ramp_micros / 3_600_000_000
@@ -119,12 +151,17 @@ fn ModelBatch.status_line(self, tank: Tank) -> Text {
   line.add(" target={degrees_text(@target)} goal={degrees_text(step.goal)}")
   line.add(" readings={@gravities.size}")
   if @gravities.last() is some(gravity) {
-    line.add(" temperature=18 gravity=1.0{gravity - 10_000} silent={time_text(@silence)}")
+    line.add(" temperature={degrees_text(@temperature)}")
+    line.add(" gravity=1.0{gravity - 10_000} silent={time_text(@silence)}")
   }
 
   if step.below is some(limit) { line.add(" below=1.0{limit - 10_000}") }
   if step.steady is some(needed) {
     line.add(" steady={time_text(@steady_time())}/{time_text(needed)}")
+  }
+
+  if step.rest is some(needed) {
+    line.add(" rest={time_text(@rested_time())}/{time_text(needed)}")
   }
 
   line
@@ -142,6 +179,7 @@ fn load_tank(edit cellar: Cellar, tank: Tank, model_steps: [ModelStep] = three_s
     ramp_rate: units.Celsius.units(model_steps[i].rate),
     below: model_steps[i].below.map(limit => units.SpecificGravity.units(limit)),
     steady: model_steps[i].steady.map(seconds => 1s * seconds),
+    rest: model_steps[i].rest.map(seconds => 1s * seconds),
   })
 
   cellar.load(tank.name, tank.name, Schedule { tolerance: 0.0002, start: 18, steps }, cellar.now)
@@ -155,11 +193,12 @@ fn compare(steps: List<ModelStep>, actions: [Action]) -> List<Int> {
 
   for action in actions {
     match action {
-      :report(tank, jump, wobble, pause) => {
+      :report(tank, jump, wobble, warmth, pause) => {
         last = last_accepted[Int(tank)]
         sequence = (last else 1) + jump
         gravity = units.SpecificGravity.units(10_100 + wobble)
-        reading = Reading { sequence: max(sequence, 0), temperature: 18, gravity }
+        temperature = units.Celsius.units(warmth.units)
+        reading = Reading { sequence: max(sequence, 0), temperature, gravity }
         at = 1s * (now + pause.seconds)
         if last is some(number) and sequence <= number {
           before = copy cellar
@@ -171,7 +210,7 @@ fn compare(steps: List<ModelStep>, actions: [Action]) -> List<Int> {
         now += pause.seconds
         for edit model in models { model.pass(pause.seconds) }
 
-        models[Int(tank)].take_reading(gravity.units)
+        models[Int(tank)].take_reading(gravity.units, warmth.units)
         last_accepted[Int(tank)] = sequence
         expect cellar.record(tank.name, reading, at).target.units == models[Int(tank)].target
       }
@@ -209,14 +248,17 @@ test "the cellar agrees with the model" (actions: List<Action>) {
   _ = compare(three_steps, actions)
 }
 
+fn random_report(edit rng: random.Rng) -> Action {
+  (tank, jump, wobble) = (Tank.all[rng.below(2)], rng.below(4) - 1, rng.below(4))
+  :report(tank, jump, wobble, Warmth.all[rng.below(5)], Pause.all[rng.below(4)])
+}
+
 // Generated lists are mostly too short to get through a schedule.
 fn compare_to_the_end(steps: List<ModelStep>, edit rng: random.Rng) {
-  actions = List.filled_by<Action>(
-    300,
-    _ => :report(Tank.all[rng.below(2)], rng.below(4) - 1, rng.below(4), Pause.all[rng.below(4)]),
+  actions = List.filled_by<Action>(300, _ => random_report(edit rng))
+  ending = Tank.all.flat_map(
+    tank => List.filled<Action>(3 * steps.size, :report(tank, 1, 0, :at_goal, :night))
   )
-  ending =
-    Tank.all.flat_map(tank => List.filled<Action>(3 * steps.size, :report(tank, 1, 0, :night)))
   expect compare(steps, actions + ending) == [steps.size, steps.size]
 }
 
@@ -243,6 +285,7 @@ fn steps_with_conditions(edit rng: random.Rng) -> List<ModelStep> {
     rate: 5_000,
     below: if rng.below(2) == 0 { 10_100 + rng.below(4) } else { none },
     steady: if rng.below(2) == 0 { [0, 1, 1_800, 41_800, 80_000][rng.below(5)] } else { none },
+    rest: if rng.below(2) == 0 { [0, 1, 3_600, 5_400, 7_200][rng.below(5)] } else { none },
   })
 }
 

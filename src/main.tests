@@ -272,6 +272,24 @@ test "copies of one reading don't pass for stable gravity" {
 
 // ## Conditions
 
+test "a load with a bad condition says which, and loads nothing" {
+  with_server(() => {
+    cases = [
+      ("steady=1d,steady=2d", "bad_step"),
+      ("rest", "bad_step"),
+      ("below=9,hops=3", "bad_step"),
+      ("below=0.7", "bad_below"),
+      ("steady=", "bad_steady"),
+      ("rest=-1h,below=9", "bad_rest"),
+    ]
+    for (conditions, reason) in cases {
+      expect ask("LOAD stout fv2 0.001 18 primary,18,0s,1,{conditions}") == "ERR {reason}"
+    }
+
+    expect ask("STATUS") == "OK 0"
+  })
+}
+
 test "below waits for three readings at or under its gravity, and a finished batch stays so" {
   with_server(() => {
     expect ask("LOAD stout fv2 0.001 18 primary,18,0s,1,below=1.012") == "OK"

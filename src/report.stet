@@ -23,6 +23,8 @@ pub fn status_line(batch: Batch, controller: Name, now: Uptime) -> Text {
     fields.push("steady={format_pair(batch.steady.time, needed)}")
   }
 
+  if step.rest is some(needed) { fields.push("rest={format_pair(batch.rest.time, needed)}") }
+
   fields.join(" ")
 }
 
@@ -36,6 +38,7 @@ table describe(wait: Wait) -> Str {
   :gravity              => "waiting_for_gravity"
   :below                => "waiting_for_below"
   :steady               => "waiting_for_steady"
+  :rest                 => "waiting_for_rest"
   :brewer               => "finished"
 }
 

@@ -24,8 +24,9 @@ pub type Mistake =
   | bad_ramp_rate
   | bad_below
   | bad_steady
+  | bad_rest
 
-type Condition = below | steady
+type Condition = below | steady | rest
 
 pub fn parse(line: [u8]) -> Request fails Mistake {
   text = line.utf8() else fail :unknown_command
@@ -69,6 +70,7 @@ fn parse_step(word: Str) -> Step fails Mistake {
     match condition {
       :below => step.below = parse_gravity(value) else fail :bad_below
       :steady => step.steady = parse_minimum_time(value) else fail :bad_steady
+      :rest => step.rest = parse_minimum_time(value) else fail :bad_rest
     }
   }
 

@@ -12,6 +12,7 @@ test "any schedule is read exactly" (name: units.Name, controller: units.Name, s
     line.add(" {step.name},{step.target},{minimum_time},{step.ramp_rate}")
     if step.below is some(limit) { line.add(",below={limit}") }
     if step.steady is some(needed) { line.add(",steady={time.format_duration(needed)}") }
+    if step.rest is some(needed) { line.add(",rest={time.format_duration(needed)}") }
   }
 
   expect parse(line) == :load(name, controller, schedule)
@@ -51,13 +52,16 @@ test "a condition's gravity is limited as a reading's is" {
 }
 
 test "conditions come in any order" {
-  step = with_conditions(each("steady=2d,below=1.015", "below=1.015,steady=2d"))
-  expect step.below == 1.015 and step.steady == 48h
+  step = with_conditions(each("steady=2d,below=1.015,rest=3h", "rest=3h,below=1.015,steady=2d"))
+  expect step.below == 1.015 and step.steady == 48h and step.rest == 3h
 }
 
 test "a condition's time is limited as a minimum time is" {
   expect with_conditions("steady=0s").steady == 0s
-  expect with_conditions("steady={each("", "-1h", "72", "99999y")}") fails :bad_steady
+  expect with_conditions("rest=0s").rest == 0s
+  bad_time = each("", "-1h", "72", "99999y")
+  expect with_conditions("steady={bad_time}") fails :bad_steady
+  expect with_conditions("rest={bad_time}") fails :bad_rest
 }
 
 test "an unknown or repeated condition, or one without =, makes a bad step" {

@@ -11,6 +11,7 @@ pub data Step {
   // The conditions. A step doesn't end until all that it has are met.
   below: Gravity? = none,       // Its last three readings are at or under this.
   steady: MinimumTime? = none,  // Gravity has stayed within the tolerance for this long.
+  rest: MinimumTime? = none,    // The beer has been near the target for this long in all.
 }
 
 pub data Schedule {
