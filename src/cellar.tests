@@ -294,6 +294,32 @@ test "the cellar agrees with the model on steps with conditions" (seed: u64) {
   compare_to_the_end(steps_with_conditions(edit rng), edit rng)
 }
 
+test "a batch is never ahead of one that gets the same readings and lacks a condition" (seed: u64) {
+  var rng = random.new(seed), cellar = Cellar.new(), now = 0s
+  steps = steps_with_conditions(edit rng)
+  var fewer = copy steps
+  edit step = fewer[rng.below(steps.size)]
+  match rng.below(3) {
+    0 => step.below = none
+    1 => step.steady = none
+    else => step.rest = none
+  }
+
+  load_tank(edit cellar, :left, steps)
+  load_tank(edit cellar, :right, fewer)
+  for sequence in 0..200 {
+    now += 1s * Pause.all[rng.below(4)].seconds
+    temperature = units.Celsius.units(Warmth.all[rng.below(5)].units)
+    gravity = units.SpecificGravity.units(10_100 + rng.below(4))
+    for tank in Tank.all {
+      _ = cellar.record(tank.name, Reading { sequence, temperature, gravity }, now)
+    }
+
+    (strict, loose) = (cellar.batches["left"], cellar.batches["right"])
+    expect strict.step_index <= loose.step_index and (loose.is_finished or not strict.is_finished)
+  }
+}
+
 test "a command that arrives out of order doesn't turn time back" {
   var cellar = Cellar.new()
   load_tank(edit cellar, :left)

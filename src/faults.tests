@@ -2,8 +2,9 @@
 import random
 import tasks
 import test_peers
+import time
 import server/scenarios {
-  checkpoint, kill, power_loss, send_sigterm, set_disk_fault, start, start_build, wait,
+  checkpoint, day, kill, power_loss, send_sigterm, set_disk_fault, start, start_build, wait,
 }
 import ./scene { ask, elapsed, load_pale, saved_sequences, send, status, target_in, with_server }
 import ./units { Celsius }
@@ -131,6 +132,46 @@ test "a new build carries on after a shutdown, and after a crash waits for the o
     expect ask("STATUS") == before
     expect_to_carry_on()
   })
+}
+
+test "whatever fails, the steady and rested times are kept, and an outage adds nothing to them" {
+  with_server(() => {
+    expect ask("LOAD pale fv1 0.001 18 primary,18,0s,1,below=1.02,steady=1h,rest=2h") == "OK"
+    for i, gravity in ["1.0125", "1.0120", "1.0115"] {
+      expect send("READING fv1 {i} 18 {gravity}") == "HOLD {i} 18"
+      wait(2s)
+    }
+
+    conditions = " below=1.0200 steady=4s/1h0m0s rest=4s/2h0m0s"
+    expect ask("STATUS").ends_with(conditions)
+    simulate(() => {
+      send_sigterm()
+      start([])
+    })
+
+    power_loss()
+    wait(day, jumps: 1)
+    start([])
+    expect ask("STATUS").ends_with(conditions)
+
+    // This drops the first reading from the run. Both times grow by the running time since the
+    // last.
+    expect send("READING fv1 3 18 1.0110") == "HOLD 3 18"
+    ages = ask("READINGS pale").lines()[1..].map(line => age_in(line))
+    expect ages[3] < 1h
+
+    // Each of these times is rounded down to a second.
+    expect (time_so_far("steady") - (ages[3] - ages[1])).abs() <= 1s
+    expect (time_so_far("rest") - (ages[3] - ages[0])).abs() <= 1s
+  })
+}
+
+fn age_in(line: Str) -> Duration {
+  time.parse_duration(line.words().list()[1].trim_prefix("age=")) else panic("no age in {line}")
+}
+
+fn time_so_far(condition: Str) -> Duration {
+  time.parse_duration(status(condition).cut('/').0) else panic("no time for {condition}")
 }
 
 // ## Scripted controllers

@@ -272,6 +272,88 @@ test "copies of one reading don't pass for stable gravity" {
 
 // ## Conditions
 
+// Sends fv1's reading once the scene's clock is `time` past `began_ms`.
+fn send_at(began_ms: Int, time: Duration, reading: Str) -> Text {
+  wait(time - 1ms * (checkpoint().at - began_ms), jumps: 2)
+  send("READING fv1 {reading}")
+}
+
+fn expect_status(state: Str, ending: Str) {
+  expect status("state") == state
+  expect ask("STATUS").ends_with(ending)
+}
+
+test "an ale stays in primary until its gravity is low and steady, and then has its whole rest" {
+  with_server(() => {
+    var began = checkpoint().at
+    primary = "primary,18,1d,0.5,steady=2d,below=1.015"
+    expect ask("LOAD pale fv1 0.001 18 {primary} diacetyl,21,0s,1,rest=3h crash,2,1d,1") == "OK"
+    expect ask("STATUS")
+      == "OK 1\npale controller=fv1 step=1/3 name=primary state=waiting_for_time elapsed=0s minimum=24h0m0s target=18 goal=18 readings=0 below=1.0150 steady=0s/48h0m0s"
+
+    // The yeast hasn't started.
+    for (time, sequence) in [(1h, 1), (25h, 2), (50h, 3)] {
+      expect send_at(began, time, "{sequence} 18 1.052") == "HOLD {sequence} 18"
+    }
+
+    expect_status("waiting_for_below", " below=1.0150 steady=49h0m0s/48h0m0s")
+
+    for i, gravity in ["1.0125", "1.0120", "1.0115", "1.0110"] {
+      expect send_at(began, 100h + 10h * i, "{4 + i} 18 {gravity}") == "HOLD {4 + i} 18"
+    }
+
+    expect_status("waiting_for_steady", " steady=20h0m0s/48h0m0s")
+    before = ask("STATUS")
+    expect send("READING fv1 7 18 1.040") == "STALE 7 18 7"
+    expect ask("STATUS") == before
+
+    stop(each(Stop.all))
+    wait(day)
+    start([])
+    began = checkpoint().at - 130h.ms()
+    expect ask("STATUS") == before
+
+    expect send_at(began, 157h, "8 18 1.011") == "HOLD 8 18"
+    expect_status("waiting_for_steady", " steady=47h0m0s/48h0m0s")
+    expect send_at(began, 159h, "9 18 1.011") == "HOLD 9 18"
+    expect ask("STATUS").contains(" step=2/3 name=diacetyl ")
+    expect_status("waiting_for_readings", " silent=0s rest=0s/3h0m0s")
+
+    warming = [
+      (160h, "19.9999", "19"),
+      (161h, "20", "20"),
+      (161h + 30m, "21", "20.5"),
+      (162h, "22.0001", "21"),
+      (163h, "22", "21"),
+      (168h, "21", "21"),
+    ]
+    for i, (time, temperature, target) in warming {
+      expect send_at(began, time, "{10 + i} {temperature} 1.011") == "HOLD {10 + i} {target}"
+    }
+
+    expect_status("waiting_for_rest", " rest=1h30m0s/3h0m0s")
+    expect send_at(began, 169h, "16 21 1.011") == "HOLD 16 21"
+    expect_status("waiting_for_rest", " rest=2h30m0s/3h0m0s")
+    expect send_at(began, 169h + 45m, "17 21 1.011") == "HOLD 17 21"
+    expect status("name") == "crash"
+    expect_status("waiting_for_time", " gravity=1.0110 silent=0s")
+  })
+}
+
+test "a finished batch's two times go on following its readings" {
+  with_server(() => {
+    began = checkpoint().at
+    expect ask("LOAD pale fv1 0.001 18 primary,18,0s,1,rest=2m,steady=2m,below=1.02") == "OK"
+    for i in 1..=4 {
+      expect send_at(began, 1m * i, "{i} 18 1.01") == "HOLD {i} 18"
+    }
+
+    expect_status("finished", " below=1.0200 steady=3m0s/2m0s rest=3m0s/2m0s")
+    expect send_at(began, 5m, "5 18 1.03") == "HOLD 5 18"
+    expect_status("finished", " below=1.0200 steady=0s/2m0s rest=4m0s/2m0s")
+  })
+}
+
 test "a load with a bad condition says which, and loads nothing" {
   with_server(() => {
     cases = [
