@@ -66,7 +66,7 @@ pub fn Batch.elapsed(self, now: Uptime) -> Duration { now - @step_began_at }
 
 // ## The rules, for proofs
 
-spec fn steps_done(batch: Batch) -> Int {
+pub spec fn steps_done(batch: Batch) -> Int {
   batch.step_index + if batch.is_finished { 1 } else { 0 }
 }
 
