@@ -82,12 +82,12 @@ pub proof fn moves_on_exactly_when_due(
     sums_up(after, [])
   }
 
+  // Each of the two times takes the reading in.
   if step.steady is not none { steady.keeps_up(before.steady, earlier, latest, tolerance) }
   if step.rest is not none { rest.keeps_up(before.rest, earlier, latest, step.target) }
   if earlier.size >= 2 {
     // The batch's last three readings are the step's.
     spec count = after.readings.size
-    prove count >= 3
     prove after.readings[count - 1].reading.gravity == history[history.size - 1].gravity
     prove after.readings[count - 2].reading.gravity == history[history.size - 2].gravity
     prove after.readings[count - 3].reading.gravity == history[history.size - 3].gravity

@@ -100,13 +100,6 @@ pub proof fn keeps_up(steady: Steady, earlier: [Accepted], latest: Accepted, tol
   spec next = steady.after(latest.gravity, tolerance, latest.at)
   claim sums_up(next, history, tolerance)
 
-  prove history[..history.size - 1] == earlier
-  prove every i in 0..next.entered_at.size {
-    band_entry(history, next.lowest.units + i, tolerance)
-      == band_entry(earlier, next.lowest.units + i, tolerance)
-  }
-
-  prove has_bands_of(next, history, tolerance)
   earliest_entry_starts_the_run(next, history, tolerance)
 }
 
@@ -123,9 +116,7 @@ proof fn earliest_entry_starts_the_run(steady: Steady, history: [Accepted], tole
 
   // The longest run is all in the band that goes up from its lowest gravity.
   spec floor = history[lowest_from(history, first)].gravity.units
-  prove is_run(history, first, tolerance)
   prove band_entry(history, floor, tolerance) <= first
-  prove steady.entered_at[floor - steady.lowest.units] <= history[first].at
 }
 
 // The position of the lowest gravity from `first` on.
