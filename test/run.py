@@ -3,7 +3,8 @@
 
 All 64 batches are loaded, each with the longest line allowed. FULL_BATCHES says how many of them
 get more readings than a batch keeps. It's 1 by default, since 64 takes minutes. The last batch is
-restarted in the middle of a ramp, unless it's one of those.
+restarted in the middle of a ramp, unless it's one of those. One batch then gives way to one that
+has every condition and the widest tolerance, which costs the most to follow, and that's filled too.
 """
 import os
 import signal
@@ -47,6 +48,19 @@ def fill(name):
                 udp.send(f"READING {name} {sequence} 18.0625 1.05".encode())
             replies = {udp.recv(256) for _ in range(WINDOW)}
             assert replies == {f"HOLD {n} 18\n".encode() for n in range(first, first + WINDOW)}, replies
+
+
+def fill_with_conditions():
+    assert ask("REMOVE ale-1") == ["OK"]
+    assert ask("LOAD lager wide 0.7 18 s,18,0s,1,below=1.05,steady=1d,rest=1d") == ["OK"]
+    began = time.monotonic()
+    fill("wide")
+    print(f"{SENT} readings with conditions took {time.monotonic() - began:.1f} s")
+
+    # Every reading is steady and at the goal, so both times run from the first to the last.
+    fields = dict(field.split("=") for field in ask("STATUS")[-1].split()[1:])
+    assert fields["state"] == "waiting_for_steady" and fields["readings"] == str(KEPT), fields
+    assert fields["steady"] == fields["rest"], fields
 
 
 def flood():
@@ -117,6 +131,8 @@ def main():
     assert status[0] == "OK 64" and readings[0] == f"OK {KEPT}"
     assert [int(line.split()[0]) for line in readings[1:]] == list(range(SENT - KEPT, SENT))
     assert [line.split()[2] for line in (status[1], status[64])] == ["step=2/406"] * 2
+
+    fill_with_conditions()
 
     # After a kill, the log is run again. After SIGTERM, everything comes from the snapshot.
     server = restart(server, subprocess.Popen.kill, -signal.SIGKILL, readings)
