@@ -1,5 +1,5 @@
 # Fermentation step controller
-A server that takes each batch of beer through its temperature schedule. Each fermenter's controller sends its readings over UDP, and gets back the temperature to hold. A batch moves to its next step once the step's minimum time has passed and its gravity is stable. Everything is saved before it's answered, so a power cut doesn't set a batch back.
+A server that takes each batch of beer through its temperature schedule. Each fermenter's controller sends its readings over UDP, and gets back the temperature to hold. A batch moves to its next step once the step's minimum time has passed, its gravity is stable, and any conditions that you gave the step are met. Everything is saved before it's answered, so a power cut doesn't set a batch back.
 
 ## Running it
     stet build
@@ -21,7 +21,7 @@ That prints:
     OK 1
     pale controller=fv1 step=1/3 name=primary state=waiting_for_time elapsed=0s minimum=72h0m0s target=18 goal=18 readings=1 temperature=18.4 gravity=1.0520 silent=0s
 
-Before you upgrade, stop the server with SIGTERM. After a crash, start the old build once first, since a new one won't replay another build's commands.
+Before you upgrade, stop the server with SIGTERM. After a crash, start the old build once first, since a new one won't replay another build's commands. Copy the data folder if you may want to go back, since a build from before steps had conditions refuses one that this build has written.
 
 ## The protocol
 Temperatures are in °C, from -50 to 150, and gravity is specific gravity, from 0.8 to 1.5. Both may have up to four decimal places. A name is 1 to 32 letters, digits, `-` or `_`.
@@ -44,24 +44,45 @@ A request is a line of up to 4,096 bytes. The reply is `OK`, or `OK n` and then 
 
 | Request | What it does |
 |-|-|
-| `LOAD batch controller tolerance start step…` | Starts a batch, with its target at `start`. Each step is `name,target,minimum time,ramp rate`. A time is written as `90m`, `36h` or `3d`, and a rate is in °C per hour, above 0 and up to 200. The tolerance is from 0 to 0.7. |
-| `STATUS` | Lists the batches. `state` is `waiting_for_time`, `waiting_for_readings`, `waiting_for_gravity` or `finished`. `target` is what the controller is told, `goal` is the step's target, and `silent` is the time since the last reading. |
+| `LOAD batch controller tolerance start step…` | Starts a batch, with its target at `start`. Each step is `name,target,minimum time,ramp rate`, and then any conditions. A time is written as `90m`, `36h` or `3d`, and a rate is in °C per hour, above 0 and up to 200. The tolerance is from 0 to 0.7. |
+| `STATUS` | Lists the batches. `state` is `finished`, or names the first thing unmet: `waiting_for_time`, `waiting_for_readings`, `waiting_for_gravity`, `waiting_for_below`, `waiting_for_steady` or `waiting_for_rest`. With nothing unmet it's `waiting_for_readings`, since it takes a reading to move on. `target` is what the controller is told, `goal` is the step's target, and `silent` is the time since the last reading. |
 | `READINGS batch` | Lists the batch's readings, oldest first, each with its sequence and the batch's age at the time. |
 | `REMOVE batch` | Deletes the batch and its readings, and frees its controller. |
 
 The server holds 64 batches, each with its latest 100,000 readings. When all are that full, it needs about 1 GB of memory. NOTES.md has the finer rules.
 
+### Conditions
+With frequent readings, the last three nearly always agree. To make a step wait for the beer, give it up to three conditions after its ramp rate, in any order:
+
+    LOAD pale fv1 0.001 18 primary,18,1d,0.5,steady=2d,below=1.015 diacetyl,21,0s,1,rest=3h crash,2,1d,1
+
+| Condition | It's met when |
+|-|-|
+| `below=GRAVITY` | Each of the step's last three readings is at or under this gravity. |
+| `steady=TIME` | The *steady time* is at least this long. Take the longest run of the step's readings that ends at the latest one, and whose gravities all lie within the tolerance of one another. The steady time is from that run's first reading to its last, however far apart its readings are. |
+| `rest=TIME` | The *rested time* is at least this long. For each two successive readings of the step that are both within 1 °C of its goal, ends included, add the time between them, but an hour at most. Straying pauses the count, and doesn't reset it. |
+
+**The tolerance must be wider than your hydrometer's noise.** Otherwise the noise keeps cutting the run short, and a step with `steady` may never end.
+
+A step ends at the first accepted reading at which its minimum time has passed, its last three readings agree and all of its conditions are met. Both times start from zero at each step. Rejected readings and time while the server is down add nothing, and readings that are no longer kept still count. A finished batch stays finished, and its two times go on following its readings.
+
+A batch's line in `STATUS` ends with a field for each condition of its current step, as in `below=1.0150 steady=20h0m0s/48h0m0s rest=0s/3h0m0s`. Each pair is the time so far and the time needed.
+
+Times are written as a minimum time is, and the gravity as a reading's is. An unknown or repeated condition, or one without `=`, gets `ERR bad_step`. A bad value gets `ERR bad_below`, `ERR bad_steady` or `ERR bad_rest`. Nothing is loaded then.
+
 ## What's proved
 These are about the commands that change the saved state, and about the times that they're given.
 
 **Steps**
-- A batch moves on exactly when a reading arrives, the step's minimum time has passed, the step has had three readings, and the last three are within the tolerance of one another. It moves by one step, and the new step starts with no time and no readings.
-- Only the last step finishes a batch.
+- A batch moves on exactly when a reading arrives, the step's minimum time has passed, the step has had three readings, the last three are within the tolerance of one another, and all of the step's conditions are met. It moves by one step, and the new step starts with no time and no readings.
+- The steady and rested times are exactly as defined above, over all of the step's accepted readings, kept or not. They start from zero at each step, and go on once the batch has finished.
+- A reading that ends a step would also have ended it with any of its conditions left out, given the same start and the same readings.
+- Only the last step finishes a batch, and it then stays finished.
 - No command loses a batch, or sets back its step, its time in that step or its number of readings, except the removal of that batch.
 
 **Targets**
 - At each reading, the target moves toward the current step's goal and never past it. It goes as far as the step's ramp rate allows, to within 0.0001 °C, and by no more than an hour's ramp at once.
-- Only an accepted reading moves a target, and it's the only thing that's answered with `HOLD`. `STALE` repeats exactly the target in force, which is the one that the latest accepted reading set, or else the start temperature.
+- Only an accepted reading moves a target. `STALE` repeats exactly the target in force, which is the one that the latest accepted reading set, or else the start temperature.
 - The targets of any two accepted readings in one step differ by no more than the rate allows for the time between them, rounded up to 0.0001 °C. If that's an hour or less, they differ by no more than the rate. So the rate is measured between moves, and a `STALE` in between makes no difference to it.
 - With a reading at least every hour, a ramp keeps up with its rate until it reaches the goal, to within 0.0001 °C in all and a microsecond for each reading.
 - A target is never colder or warmer than everything in the schedule.
@@ -70,7 +91,7 @@ These are about the commands that change the saved state, and about the times th
 - A reading is accepted exactly when its controller has a batch and its number is above the last one accepted. Any other reading changes nothing, and that last number never goes down.
 - An accepted reading is added after the earlier ones. They're all kept, except the oldest once there are 100,000.
 - A reading never changes another controller's batch or last number.
-- A controller is told `HOLD` only once the engine has taken its reading, and with the target that the engine gave. The code that handles datagrams can't load or remove a batch.
+- A controller is told `HOLD` only once the engine has taken its reading, and with the target that the engine gave. `STALE` has the target and the last number that the engine gave too. The code that handles datagrams can't load or remove a batch.
 
 **Loads and removals**
 - A batch is loaded exactly when its name and its controller are free and there's room. It starts at its first step and its start temperature, with no time and no readings. No two batches have the same name.
@@ -78,7 +99,7 @@ These are about the commands that change the saved state, and about the times th
 - Neither changes another batch or any controller's last number, and one that's refused changes nothing.
 
 **Restarts**
-- A snapshot reads back as the state that was written, with every step, time, target, reading and last number. A logged command reads back as the same command, with its time, and running it reads no clock or anything else outside the state.
+- A snapshot reads back as the state that was written, with every step, condition, time, target, reading and last number. A logged command reads back as the same command, with its time, and running it reads no clock or anything else outside the state.
 - That proof stops at the bytes. Stet's server/state_machine puts them on disk. It has its own proof that a command is saved before it's answered and is run again at a restart, but its snapshots are only tested. So the restart as a whole is only tested too.
 
 No input makes the commands, the queries, the `STATUS` lines or the two parsers panic. The proofs assume that memory doesn't run out. When it or the disk is short, a command that would be accepted may be refused.
@@ -88,9 +109,11 @@ No input makes the commands, the queries, the `STATUS` lines or the two parsers 
 - That a snapshot keeps the rules on its types when it's read, such as the target's range and that no two batches share a name.
 
 ## What's only tested
-- That steps, elapsed time, targets and readings are the same after a shutdown, a kill, a power cut or an upgrade, and that nothing answered is lost when the disk fails. That's tested on a simulated machine. The built server is also killed and shut down with a full batch in it, and has to give the same `STATUS`, times included, and the same readings.
+- That steps, conditions, elapsed, steady and rested times, targets and readings are the same after a shutdown, a kill, a power cut or an upgrade, and that nothing answered is lost when the disk fails. That's tested on a simulated machine. The built server is also killed and shut down with a full batch in it, and has to give the same `STATUS`, times included, and the same readings.
+- That a data folder from before steps had conditions opens, and its batches carry on.
+- That a condition on one step doesn't make a later step end sooner.
 - That the clock counts running time, carries on from its saved time, and ignores outages and changes of date.
-- That requests are parsed correctly and become the right command, which reason a refused load gives, how a target is written out, and what the other replies and the logs say.
+- That requests are parsed correctly and become the right command, which reason a refused load gives, that the engine's answer is passed on as it is, how a target is written out, and what the other replies and the logs say.
 - What `STATUS` and `READINGS` say. Whole `STATUS` lines are compared with a plain model after every command, on schedules of up to twelve steps.
 - The limits on the brewer's connections.
 - Several controllers on a network that loses, repeats and delays packets, and a flood of stray ones.
