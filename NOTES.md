@@ -1,7 +1,7 @@
 # Notes
 
 ## Open questions about the spec
-None.
+- Should `NEXT` also skip a step's minimum time, or its three readings that agree? Its ticket says "at once", but only lifts `below`, `steady` and `rest`, and SPEC.md and rules 1 and 2 have no exception. So `NEXT` is refused until those two rules are met. That leaves a batch stuck if its controller dies before the step has three readings that agree, or if its minimum time was mistyped.
 
 ## Rules that must always hold
 1. My batch never leaves a step before the step's minimum time has passed.
@@ -12,21 +12,24 @@ None.
 6. My controller is never told to hold a temperature outside the range of my schedule.
 7. My batch takes every step of its schedule, and only the last one finishes it.
 8. Nothing that's done to another batch changes mine.
-9. My batch never leaves a step, or finishes, while a condition that I gave that step is unmet. Once they all hold at a reading, along with the time and gravity of rules 1 and 2, it moves on by one step.
+9. My batch never leaves a step, or finishes, while a condition that I gave that step is unmet, unless I send `NEXT` for it. Once they all hold at a reading, along with the time and gravity of rules 1 and 2, it moves on by one step.
 10. A condition never lets a step end sooner than it would without it.
+11. One `NEXT` ends one step at most, and only of the batch that I named. One that's refused changes nothing.
+12. A `NEXT` that got `OK` still stands after a restart or a power cut.
 
 ## Other rules
 **Steps**
-- "Its last three" readings are the step's. Readings from an earlier step don't count, so a step with no minimum time still takes three readings. The reading that ends a step belongs to that step, and adds nothing to the next one's steady or rested time.
+- "Its last three" readings are the step's. Readings from an earlier step don't count, so a step with no minimum time still takes three readings, even with `NEXT`. The reading that ends a step belongs to that step, and adds nothing to the next one's steady or rested time.
 - The three readings may be any distance apart. Frequent ones nearly always agree, so it takes `steady` or `below` to make such a step wait for the beer.
 - A step doesn't wait for its target to reach the goal, so without `rest` it can end before the beer gets there. The next ramp starts from wherever the target has got to.
 - The last step ends by the same rule as the others. The batch is then `finished`, and goes on taking readings and holding that step's target until it's removed.
 - A step's time starts when the batch is loaded or moves on, even if its controller is silent.
 - Time doesn't count while the server is down.
-- The clock is saved at each accepted reading and every ten seconds, and reports show the saved time. So while the disk works, a report is up to ten seconds behind, and a restart adds up to that much to a step.
+- The clock is saved at each accepted reading, at each `LOAD` or `NEXT` that gets `OK`, and every ten seconds, and reports show the saved time. So while the disk works, a report is up to ten seconds behind, and a restart adds up to that much to a step.
 
 **Targets**
 - The first ramp starts at the temperature that the brewer gives with the schedule, and not at the target of the controller's previous batch.
+- When `NEXT` starts a step, the old ramp's time since the last reading is dropped. When it finishes a batch, the last step's ramp goes on as it was.
 - The target in force is the one that the batch's latest accepted reading set, or else the start temperature. It's in force once that reading is saved, even if its `HOLD` is lost or the reply was `RETRY`.
 - Each move is rounded down to 0.0001 °C, and what's rounded off counts toward the next. So one move can be up to 0.0001 °C more than its own time allows, but that never adds up.
 - One reply makes up for a silence by at most an hour's ramp. At 1 °C an hour, a controller that's back after two hours can get `STALE` with its old 18, and then `HOLD` 19 at once. A controller that reports less than hourly ramps more slowly.
@@ -39,6 +42,7 @@ None.
 
 **The brewer**
 - Schedules can only be changed from the server's own machine.
+- `NEXT` goes by the clock when it arrives. So it can work while `STATUS`, which is up to ten seconds behind, still says `waiting_for_time`.
 - A controller has one batch at a time, and no two batches have the same name. A schedule can't be edited, so remove the batch and load it again.
 - A `LOAD` gets the error of its leftmost bad step. Within a step, `bad_step` comes first, and then the leftmost bad value, be it a condition's or not.
 - The brewer may have 16 connections. One is closed after ten idle minutes, or after a line that isn't a command.
