@@ -19,7 +19,7 @@ pub data Reading { sequence: Sequence, temperature: Temperature, gravity: Gravit
 // A reading that was accepted, and how long the batch had been running by then.
 pub data Entry { reading: Reading, age: Duration }
 
-// What a reading did to a batch's place in its schedule.
+// What a reading, or the brewer, did to a batch's place in its schedule.
 pub type Progress = stayed | advanced(from: Name, to: Name) | finished(last: Name)
 
 pub type Batch {
@@ -156,7 +156,7 @@ pub spec fn took_reading(before: Batch, after: Batch, reading: Reading, now: Upt
 
 // ## Readings
 
-// A batch only moves on at a reading, so it never does while its controller is silent.
+// By itself, a batch only moves on at a reading, so it never does while its controller is silent.
 pub fn Batch.accept(edit self, reading: Reading, now: Uptime) -> Progress {
   require now >= @ramp.since
   claim took_reading(old self, self, reading, now)
@@ -193,6 +193,13 @@ pub fn Batch.waiting_for(self, now: Uptime) -> Wait {
   if @step().steady is some(needed) and @steady.time < needed { return :steady }
   if @step().rest is some(needed) and @rest.time < needed { return :rest }
   :nothing
+}
+
+// The brewer may overrule a step's conditions, but not its minimum time or its three readings.
+pub fn Batch.end_step(edit self, now: Uptime) -> Progress {
+  require @waiting_for(now) is :below | :steady | :rest | :nothing
+
+  @advance(now)
 }
 
 fn Batch.advance(edit self, now: Uptime) -> Progress {

@@ -37,9 +37,11 @@ pub type Cellar {
     every controller, _ in old @batches { @batches.has(controller) }
   }
 
-  // Only a reading changes a batch, or a controller's last number.
+  // Only a reading changes a controller's last number.
   claim every method except [record] { identical(@last_accepted, old @last_accepted) }
-  claim every method except [record] {
+
+  // Only a reading, or the brewer's ending of its step, changes a batch.
+  claim every method except [record, end_step] {
     every controller, before in old @batches {
       if @batches.get(controller) is some(after) { identical(after, before) }
     }
@@ -48,13 +50,24 @@ pub type Cellar {
 pub Cellar is Bytes
 
 // Why the brewer can't do something.
-pub type Refusal = name_taken | controller_in_use | too_many_batches | no_such_batch
+pub type Refusal =
+  | name_taken
+  | controller_in_use
+  | too_many_batches
+  | no_such_batch
+  | finished
+  | waiting_for_time
+  | waiting_for_readings
+  | waiting_for_gravity
 
 // Why a reading isn't accepted.
 pub type Rejection = no_batch | stale(batch: Name, last_accepted: Sequence, target: Temperature)
 
 // What came of a reading that was accepted.
 pub data Receipt { batch: Name, target: Temperature, progress: Progress }
+
+// What came of a step that the brewer ended.
+pub data StepEnd { controller: Name, progress: Progress }
 
 // ## The rules, for proofs
 
@@ -179,6 +192,20 @@ pub fn Cellar.remove(edit self, name: Name) -> Name fails Refusal {
   controller = @controller_of(name) else fail :no_such_batch
   @batches.retain((key, _) => key != controller)
   controller
+}
+
+pub fn Cellar.end_step(edit self, name: Name, at: Uptime) -> StepEnd fails Refusal {
+  controller = @controller_of(name) else fail :no_such_batch
+  match @batches[controller].waiting_for(max(@now, at)) {  // A refusal mustn't move the clock.
+    :brewer => fail :finished
+    :time => fail :waiting_for_time
+    :readings => fail :waiting_for_readings
+    :gravity => fail :waiting_for_gravity
+    :below | :steady | :rest | :nothing => {}
+  }
+
+  @tick(at)
+  StepEnd { controller, progress: @batches[controller].end_step(@now) }
 }
 
 pub fn Cellar.check_reading(self, controller: Name, sequence: Sequence) fails Rejection {

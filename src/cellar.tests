@@ -27,7 +27,11 @@ table Pause | seconds: Int {
   night     | 40_000
 }
 
-type Action = report(Tank, Jump, Wobble, Warmth, Pause) | tick(Pause) | reload(Tank)
+type Action =
+  | report(Tank, Jump, Wobble, Warmth, Pause)
+  | tick(Pause)
+  | reload(Tank)
+  | next(Tank, Pause)
 
 data ModelStep {
   goal: Int,
@@ -125,14 +129,25 @@ fn ModelBatch.take_reading(edit self, gravity: Int, temperature: Int) {
   if @target == step.goal { @ramp_micros = 0 }
 
   is_due = @elapsed >= step.minimum and @in_step.size >= 3 and @is_stable()
-  if not @is_finished() and is_due and @unmet_condition() is none {
-    @steps_done += 1
-    if not @is_finished() {
-      @elapsed = 0
-      @ramp_micros = 0
-      @in_step = []
-    }
+  if not @is_finished() and is_due and @unmet_condition() is none { @move_on() }
+}
+
+fn ModelBatch.move_on(edit self) {
+  @steps_done += 1
+  if not @is_finished() {
+    @elapsed = 0
+    @ramp_micros = 0
+    @in_step = []
   }
+}
+
+// Why a NEXT that comes after this many more seconds is refused.
+fn ModelBatch.next_refusal(self, seconds: Int) -> Refusal? {
+  if @is_finished() { return :finished }
+  if @elapsed + seconds < @steps[@step_index()].minimum { return :waiting_for_time }
+  if @in_step.size < 3 { return :waiting_for_readings }
+  if not @is_stable() { return :waiting_for_gravity }
+  none
 }
 
 fn ModelBatch.state(self) -> Text {
@@ -225,6 +240,24 @@ fn compare(steps: List<ModelStep>, actions: [Action]) -> List<Int> {
         load_tank(edit cellar, tank, steps)
         models[Int(tank)] = ModelBatch { steps }
       }
+      :next(tank, pause) => {
+        at = 1s * (now + pause.seconds)
+        if models[Int(tank)].next_refusal(pause.seconds) is some(refusal) {
+          before = copy cellar
+          _ = cellar.end_step(tank.name, at) catch e {
+            expect e == refusal and cellar == before
+            continue
+          }
+
+          panic("NEXT should have been refused with {refusal.name}")
+        }
+
+        now += pause.seconds
+        for edit model in models { model.pass(pause.seconds) }
+
+        models[Int(tank)].move_on()
+        expect cellar.end_step(tank.name, at).controller == tank.name
+      }
     }
 
     for tank in Tank.all {
@@ -294,8 +327,25 @@ test "the cellar agrees with the model on steps with conditions" (seed: u64) {
   compare_to_the_end(steps_with_conditions(edit rng), edit rng)
 }
 
+test "the cellar agrees with the model when the brewer ends steps" (seed: u64) {
+  var rng = random.new(seed), actions = List<Action>()
+  for _ in 0..150 {
+    actions.push(random_report(edit rng))
+    if rng.below(3) == 0 {
+      actions.push(:next(Tank.all[rng.below(2)], Pause.all[rng.below(4)]))
+    }
+  }
+
+  // At half a degree an hour, these steps often end in the middle of a ramp.
+  var steps = steps_with_conditions(edit rng)
+  for edit step in steps { step.goal += [0, 10_000, -200_000][rng.below(3)] }
+
+  _ = compare(steps, actions)
+}
+
 test "a batch is never ahead of one that gets the same readings and lacks a condition" (seed: u64) {
   var rng = random.new(seed), cellar = Cellar.new(), now = 0s
+  has_brewer = each(false, true)
   steps = steps_with_conditions(edit rng)
   var fewer = copy steps
   edit step = fewer[rng.below(steps.size)]
@@ -315,6 +365,13 @@ test "a batch is never ahead of one that gets the same readings and lacks a cond
       _ = cellar.record(tank.name, Reading { sequence, temperature, gravity }, now)
     }
 
+    if has_brewer and rng.below(4) == 0 {
+      now += 1s * Pause.all[rng.below(4)].seconds
+      for tank in Tank.all {
+        _ = cellar.end_step(tank.name, now) catch _ { continue }
+      }
+    }
+
     (strict, loose) = (cellar.batches["left"], cellar.batches["right"])
     expect strict.step_index <= loose.step_index and (loose.is_finished or not strict.is_finished)
   }
@@ -327,4 +384,17 @@ test "a command that arrives out of order doesn't turn time back" {
   cellar.tick(1m)
   _ = cellar.record("left", Reading { sequence: 1, temperature: 18, gravity: 1.05 }, 59m)
   expect cellar.batches["left"].elapsed(cellar.now) == 1h
+}
+
+test "the brewer can end a step from its minimum time on, and a late command counts as now" {
+  var cellar = Cellar.new()
+  load_tank(edit cellar, :left)
+  for sequence in 1..=3 {
+    _ = cellar.record("left", Reading { sequence, temperature: 18, gravity: 1.05 }, 1m)
+  }
+
+  expect cellar.end_step("left", 30m - 1us) fails :waiting_for_time
+  cellar.tick(30m)
+  expect cellar.end_step("left", 2m).progress == :advanced("rest-0", "rest-1")
+  expect cellar.now == 30m and cellar.batches["left"].elapsed(cellar.now) == 0s
 }
