@@ -50,6 +50,11 @@ fn respond(request: Request, clock: RunClock) -> Text {
       logging.info("batch removed", [("batch", "{batch}"), ("controller", "{controller}")])
       "OK\n"
     }
+    :next(batch) => {
+      ended = engine.end_step(batch, clock.now())
+      report.log_progress(batch, ended.controller, ended.progress, by: "brewer")
+      "OK\n"
+    }
     :status => listing(engine.status(), line => line)
     :readings(batch) => listing(engine.readings(batch), entry => report.reading_line(entry))
   }

@@ -4,9 +4,10 @@ import logging
 import net
 import tasks
 import ./batch { Reading }
-import ./cellar { Receipt, Rejection }
+import ./cellar { Rejection }
 import ./engine
 import ./packet
+import ./report
 import ./run_clock { RunClock }
 import ./units { Name, format_celsius }
 
@@ -17,9 +18,10 @@ data Datagram { sender: net.Peer, bytes: List<u8> }
 
 // Returns when it's canceled, or if the socket fails.
 pub fn serve(socket: net.Socket, clock: RunClock) {
-  // Anyone may send a datagram, so none can load or remove a batch.
+  // Anyone may send a datagram, so none can load or remove a batch, or overrule its conditions.
   claim never uses engine.load
   claim never uses engine.remove
+  claim never uses engine.end_step
 
   tasks.workers<Datagram>(
     max_tasks: max_readings_at_once,
@@ -92,19 +94,8 @@ fn answer_reading(controller: Name, reading: Reading, clock: RunClock) -> Text {
     }
   }
 
-  log_progress(controller, receipt)
+  report.log_progress(receipt.batch, controller, receipt.progress)
   "HOLD {sequence} {format_celsius(receipt.target)}"
-}
-
-fn log_progress(controller: Name, receipt: Receipt) {
-  about: List<(LogLine, LogLine)> = [("batch", "{receipt.batch}"), ("controller", "{controller}")]
-  with Log = logging.ExtraFields { fields: about } {
-    match receipt.progress {
-      :stayed => {}
-      :advanced(from, to) => logging.info("step changed", [("from", "{from}"), ("to", "{to}")])
-      :finished(last) => logging.info("schedule finished", [("from", "{last}")])
-    }
-  }
 }
 
 fn log_rejection(controller: Name, batch: Name?, reason: Str) {

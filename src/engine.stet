@@ -6,7 +6,7 @@ import tasks
 import server/state_machine
 import ./batch { Batch, Entry, Reading }
 import ./cellar {
-  Cellar, Receipt, Refusal, Rejection, can_load, explains, has_batch, is_fresh, was_loaded,
+  Cellar, Receipt, Refusal, Rejection, StepEnd, can_load, explains, has_batch, is_fresh, was_loaded,
   was_recorded, was_removed,
 }
 import ./report
@@ -23,10 +23,11 @@ pub type Command =
   | remove(batch: Name)
   | record(controller: Name, reading: Reading, at: Uptime)
   | tick(at: Uptime)
+  | end_step(batch: Name, at: Uptime)
 
 pub Command is Bytes
 
-pub type Answer = done | removed(controller: Name) | recorded(Receipt)
+pub type Answer = done | removed(controller: Name) | recorded(Receipt) | step_ended(StepEnd)
 pub type Denial = refused(Refusal) | rejected(Rejection) | nothing_to_time
 pub type Query = now | status | readings(batch: Name) | batch_on(controller: Name)
 pub type Found = now(Uptime) | status(List<Text>) | readings(Deque<Entry>?) | batch_on(Name?)
@@ -50,11 +51,11 @@ pub fn run(folder: Path, serve: concurrent fn(RunClock) fails error.Error) {
   )
 }
 
-// When memory is short, time still passes, and the brewer can still make room.
+// When memory is short, time still passes, and the brewer can still make room or end a step.
 fn may_grow(command: Command) -> Bool {
   match command {
     :load(_, _, _, _) | :record(_, _, _) => true
-    :remove(_) | :tick(_) => false
+    :remove(_) | :tick(_) | :end_step(_, _) => false
   }
 }
 
@@ -74,7 +75,7 @@ fn precheck(cellar: Cellar, command: Command) fails Denial {
   claim succeeds == match command {
     :record(controller, reading, _) => is_fresh(cellar, controller, reading.sequence)
     :tick(_) => cellar.batches.size > 0
-    :load(_, _, _, _) | :remove(_) => true
+    :load(_, _, _, _) | :remove(_) | :end_step(_, _) => true
   }
 
   claim if command is :record(controller, _, _) and fails denial {
@@ -86,7 +87,7 @@ fn precheck(cellar: Cellar, command: Command) fails Denial {
       fail :rejected(e)
     }
     :tick(_) => if cellar.batches.is_empty() { fail :nothing_to_time }
-    :load(_, _, _, _) | :remove(_) => {}
+    :load(_, _, _, _) | :remove(_) | :end_step(_, _) => {}
   }
 }
 
@@ -135,10 +136,17 @@ fn execute(edit cellar: Cellar, command: Command) -> Answer fails Denial {
         and is_no_further_back(before, (old cellar).now, after, cellar.now))
   }
 
-  // Only an accepted reading from its own controller moves a batch's target, or uses up ramp time.
+  // Only an accepted reading from its own controller moves a batch's target, or uses up ramp time,
+  // except that a step which the brewer starts has a new ramp, from the same target.
   claim every controller, before in (old cellar).batches {
     if cellar.batches.get(controller) is some(after) and after.ramp != before.ramp {
-      succeeds and command is :record(sender, _, _) and sender == controller
+      succeeds and match command {
+        :record(sender, _, _) => sender == controller
+        :end_step(name, _) => name == before.name
+          and after.step_index == before.step_index + 1
+          and after.target() == before.target()
+        else => false
+      }
     }
   }
 
@@ -154,6 +162,7 @@ fn execute(edit cellar: Cellar, command: Command) -> Answer fails Denial {
       cellar.tick(at)
       :done
     }
+    :end_step(batch, at) => :step_ended(cellar.end_step(batch, at) catch e { fail :refused(e) })
   }
 }
 
@@ -199,6 +208,11 @@ pub fn load(batch: Name, controller: Name, schedule: Schedule, at: Uptime) {
 pub fn remove(batch: Name) -> Name {
   :removed(controller) = execute_for_brewer(:remove(batch)) else wrong_result()
   controller
+}
+
+pub fn end_step(batch: Name, at: Uptime) -> StepEnd {
+  :step_ended(ended) = execute_for_brewer(:end_step(batch, at)) else wrong_result()
+  ended
 }
 
 pub fn record(controller: Name, reading: Reading, at: Uptime) -> Receipt {

@@ -272,9 +272,14 @@ test "copies of one reading don't pass for stable gravity" {
 
 // ## Conditions
 
-// Sends fv1's reading once the scene's clock is `time` past `began_ms`.
-fn send_at(began_ms: Int, time: Duration, reading: Str) -> Text {
+// Waits until the scene's clock is `time` past `began_ms`.
+fn wait_until(began_ms: Int, time: Duration) {
   wait(time - 1ms * (checkpoint().at - began_ms), jumps: 2)
+}
+
+// Sends fv1's reading at that time.
+fn send_at(began_ms: Int, time: Duration, reading: Str) -> Text {
+  wait_until(began_ms, time)
   send("READING fv1 {reading}")
 }
 
@@ -385,6 +390,103 @@ test "below waits for three readings at or under its gravity, and a finished bat
     expect status("state") == "finished"
     expect send("READING fv2 4 18 1.020") == "HOLD 4 18"
     expect status("state") == "finished"
+  })
+}
+
+// ## Moving on by hand
+
+// Sends a reading of a porter that has stopped at 1.017.
+fn send_porter_at(began_ms: Int, time: Duration, sequence: Int) -> Text {
+  wait_until(began_ms, time)
+  send("READING fv4 {sequence} 18 1.017")
+}
+
+test "the brewer takes a stuck porter past each kind of condition, to its finish" {
+  with_server(() => {
+    var began = checkpoint().at
+    since = checkpoint()
+    steps = "primary,18,1d,0.5,below=1.015 diacetyl,21,0s,1,rest=3h crash,2,1d,1,steady=2d"
+    expect ask("LOAD porter fv4 0.001 18 {steps}") == "OK"
+    for i in 1..=3 {
+      expect send_porter_at(began, 99h + 1h * i, i) == "HOLD {i} 18"
+    }
+
+    expect status("state") == "waiting_for_below"
+
+    wait_until(began, 102h + 30m)
+    expect ask("NEXT porter") == "OK"
+    in_diacetyl = "OK 1\nporter controller=fv4 step=2/3 name=diacetyl state=waiting_for_readings elapsed=0s minimum=0s target=18 goal=21 readings=3 temperature=18 gravity=1.0170 silent=30m0s rest=0s/3h0m0s"
+    expect ask("STATUS") == in_diacetyl
+    stop(each(Stop.all))
+    wait(day)
+    start([])
+    began = checkpoint().at - (102h + 30m).ms()
+    expect ask("STATUS") == in_diacetyl
+
+    expect send("READING fv4 3 18 1.017") == "STALE 3 18 3"
+    for i, target in ["18.5", "19.5", "20.5"] {
+      expect send_porter_at(began, 103h + 1h * i, 4 + i) == "HOLD {4 + i} {target}"
+    }
+
+    expect_status("waiting_for_rest", " rest=0s/3h0m0s")
+
+    // The ramp starts when this NEXT arrives, which takes a few milliseconds, so call that 105h.
+    began = checkpoint().at + 5 - 105h.ms()
+    expect ask("NEXT porter") == "OK"
+    expect ask("STATUS").contains(" step=3/3 name=crash state=waiting_for_time ")
+    expect ask("STATUS").contains(" target=20.5 goal=2 ")
+    expect_status("waiting_for_time", " steady=0s/48h0m0s")
+    for i, (time, target) in [(106h, "19.5"), (129h, "18.5"), (130h, "17.5")] {
+      expect send_porter_at(began, time, 7 + i) == "HOLD {7 + i} {target}"
+    }
+
+    expect_status("waiting_for_steady", " steady=24h0m0s/48h0m0s")
+
+    wait_until(began, 130h + 30m)
+    expect ask("NEXT porter") == "OK"
+    expect ask("STATUS").contains(" step=3/3 name=crash state=finished elapsed=25h30m0s ")
+    expect send_porter_at(began, 131h, 10) == "HOLD 10 16.5"
+    expect_status("finished", " steady=25h0m0s/48h0m0s")
+    expect saved_sequences("porter") == List.filled_by(10, i => "{i + 1}")
+
+    before = ask("STATUS")
+    expect ask("NEXT porter") == "ERR finished"
+    expect ask("NEXT nobody") == "ERR no_such_batch"
+    expect ask("NEXT") == "ERR bad_arguments"
+    expect ask("NEXT porter now") == "ERR bad_arguments"
+    expect ask("NEXT por.ter") == "ERR bad_name"
+    expect ask("STATUS") == before
+
+    about = `batch="porter" controller="fv4" by=brewer`
+    expect since.log_lines().filter(line => line.contains("from=")) == [
+      `info: step changed from="primary" to="diacetyl" ` + about,
+      `info: step changed from="diacetyl" to="crash" ` + about,
+      `info: schedule finished from="crash" ` + about,
+    ]
+  })
+}
+
+fn expect_next_to_be_refused(reason: Str) {
+  (before, since) = (ask("STATUS"), checkpoint())
+  expect ask("NEXT pale") == "ERR {reason}"
+  expect ask("STATUS") == before and not since.was_logged("from=")
+}
+
+test "NEXT doesn't skip a step's minimum time, or its own three readings that agree" {
+  with_server(() => {
+    expect ask("LOAD pale fv1 0.001 18 primary,18,1m,1,below=1.01 rest,18,0s,1,rest=1h") == "OK"
+    for i in 1..=3 { expect send("READING fv1 {i} 18 1.017") == "HOLD {i} 18" }
+
+    expect_next_to_be_refused("waiting_for_time")
+    wait(1m)
+    expect ask("NEXT pale") == "OK"
+
+    for i, gravity in ["1.017", "1.017", "1.0159"] {
+      expect_next_to_be_refused("waiting_for_readings")
+      expect send("READING fv1 {4 + i} 18 {gravity}") == "HOLD {4 + i} 18"
+    }
+
+    expect_next_to_be_refused("waiting_for_gravity")
   })
 }
 

@@ -1,6 +1,7 @@
 // The lines that tell the brewer where things stand.
+import logging
 import time
-import ./batch { Batch, Entry, Reading, Wait }
+import ./batch { Batch, Entry, Progress, Reading, Wait }
 import ./units { Name, Uptime, format_celsius }
 
 pub fn status_line(batch: Batch, controller: Name, now: Uptime) -> Text {
@@ -30,6 +31,19 @@ pub fn status_line(batch: Batch, controller: Name, now: Uptime) -> Text {
 
 pub fn reading_line(entry: Entry) -> Text {
   "{entry.reading.sequence} age={format_time(entry.age)} {measurements(entry.reading)}"
+}
+
+// `by` is who ended the step, if it didn't end by itself.
+pub fn log_progress(batch: Name, controller: Name, progress: Progress, by: LogLine? = none) {
+  var about: List<(LogLine, LogLine)> = [("batch", "{batch}"), ("controller", "{controller}")]
+  if by is some(who) { about.push(("by", who)) }
+  with Log = logging.ExtraFields { fields: about } {
+    match progress {
+      :stayed => {}
+      :advanced(from, to) => logging.info("step changed", [("from", "{from}"), ("to", "{to}")])
+      :finished(last) => logging.info("schedule finished", [("from", "{last}")])
+    }
+  }
 }
 
 table describe(wait: Wait) -> Str {

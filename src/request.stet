@@ -10,6 +10,7 @@ import ./units {
 pub type Request =
   | load(batch: Name, controller: Name, schedule: Schedule)
   | remove(batch: Name)
+  | next(batch: Name)
   | status
   | readings(batch: Name)
 
@@ -35,9 +36,10 @@ pub fn parse(line: [u8]) -> Request fails Mistake {
     ["LOAD", batch, controller, tolerance, start, _, ..] =>
       :load(parse_name(batch), parse_name(controller), parse_schedule(tolerance, start, words[5..]))
     ["REMOVE", batch] => :remove(parse_name(batch))
+    ["NEXT", batch] => :next(parse_name(batch))
     ["STATUS"] => :status
     ["READINGS", batch] => :readings(parse_name(batch))
-    ["LOAD" | "REMOVE" | "STATUS" | "READINGS", ..] => fail :bad_arguments
+    ["LOAD" | "REMOVE" | "NEXT" | "STATUS" | "READINGS", ..] => fail :bad_arguments
     else => fail :unknown_command
   }
 }

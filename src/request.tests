@@ -27,6 +27,7 @@ test "the longest schedule that fits on a line keeps all of its steps" {
 expect parse("") fails :unknown_command
 expect parse([0xff]) fails :unknown_command
 expect parse("STATUS pale") fails :bad_arguments
+expect parse("NEXT pale") == :next("pale")
 expect parse("LOAD pale fv1 0.001 18") fails :bad_arguments
 expect parse("LOAD pale! fv1 0.001 18 rest,19,1h,1") fails :bad_name
 expect parse("LOAD pale {"x".repeat(33)} 0.001 18 rest,19,1h,1") fails :bad_name
