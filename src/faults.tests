@@ -6,7 +6,9 @@ import time
 import server/scenarios {
   checkpoint, day, kill, power_loss, send_sigterm, set_disk_fault, start, start_build, wait,
 }
-import ./scene { ask, elapsed, load_pale, saved_sequences, send, status, target_in, with_server }
+import ./scene {
+  ask, elapsed, load_pale, load_stuck, saved_sequences, send, status, target_in, with_server,
+}
 import ./units { Celsius }
 
 with scenarios
@@ -42,6 +44,38 @@ test "whatever fails, nothing that was answered is lost, and no reading counts t
     power_loss()
     start([])
     expect saved_sequences("pale") == ["1", "2", "3"] and status("step") == "2/2"
+  })
+}
+
+test "whatever fails, a NEXT that got OK stands, and sending it again ends no second step" {
+  with_server(() => {
+    load_stuck("pale", "fv1")
+    reply = simulate(() => ask("NEXT pale"))
+    power_loss()
+    start([])
+
+    is_saved = status("step") == "2/2"
+    if reply == "OK" { expect is_saved }
+    if reply == "ERR try_later" { expect not is_saved }
+    expect ask("NEXT pale") == if is_saved { "ERR waiting_for_readings" } else { "OK" }
+    power_loss()
+    start([])
+    expect status("step") == "2/2" and status("state") == "waiting_for_readings"
+    expect saved_sequences("pale") == ["1", "2", "3"]
+  })
+}
+
+test "with a full disk, NEXT changes nothing, and has to be sent again" {
+  with_server(() => {
+    load_stuck("pale", "fv1")
+    (before, since) = (ask("STATUS"), checkpoint())
+    set_disk_fault(:full)
+    expect ask("NEXT pale") == "ERR try_later"
+    expect ask("STATUS") == before and not since.was_logged("from=")
+
+    set_disk_fault(:ok)
+    wait(1m)
+    expect ask("NEXT pale") == "OK" and status("step") == "2/2"
   })
 }
 

@@ -2,8 +2,8 @@
 import tasks
 import server/scenarios { checkpoint, day, move_clock, send_sigterm, start, wait, write_bytes }
 import ./scene {
-  Stop, ask, elapsed, load_pale, restart, saved_sequences, send, status, stop, target_in,
-  with_server,
+  Stop, ask, elapsed, load_pale, load_stuck, restart, saved_sequences, send, status, stop,
+  target_in, with_server,
 }
 import ./units
 
@@ -450,6 +450,7 @@ test "the brewer takes a stuck porter past each kind of condition, to its finish
     expect saved_sequences("porter") == List.filled_by(10, i => "{i + 1}")
 
     before = ask("STATUS")
+    restart(each(Stop.all))
     expect ask("NEXT porter") == "ERR finished"
     expect ask("NEXT nobody") == "ERR no_such_batch"
     expect ask("NEXT") == "ERR bad_arguments"
@@ -487,6 +488,48 @@ test "NEXT doesn't skip a step's minimum time, or its own three readings that ag
     }
 
     expect_next_to_be_refused("waiting_for_gravity")
+  })
+}
+
+test "of the NEXTs that arrive at once, one ends a step, and only of its own batch" {
+  with_server(() => {
+    load_stuck("pale", "fv1")
+    load_stuck("fv1", "pale")  // A batch may have the name of another's controller.
+    replies = simulate(only: [], () => tasks.map_index(3, i => ask("NEXT pale", "brewer-{i}")))
+    expect replies.sorted() == ["ERR waiting_for_readings", "ERR waiting_for_readings", "OK"]
+    lines = ask("STATUS").lines()
+    expect lines[1].starts_with(
+      "pale controller=fv1 step=2/2 name=rest state=waiting_for_readings "
+    )
+    expect lines[2].starts_with(
+      "fv1 controller=pale step=1/2 name=primary state=waiting_for_below "
+    )
+  })
+}
+
+test "a NEXT and a reading that would each end the step only end one between them" {
+  with_server(() => {
+    expect ask("LOAD pale fv1 0.001 18 primary,18,0s,1,below=1.015 rest,18,0s,1") == "OK"
+    for i, gravity in ["1.016", "1.015", "1.015"] {
+      expect send("READING fv1 {i} 18 {gravity}") == "HOLD {i} 18"
+    }
+
+    since = checkpoint()
+    (next_reply, reading_reply) = simulate(
+      only: [],
+      () => tasks.all(
+        () => ask("NEXT pale"),
+        () => {
+          wait(each(0ms, 5ms))  // Otherwise the datagram would always come first.
+          send("READING fv1 3 18 1.015")
+        },
+      ),
+    )
+    expect reading_reply == "HOLD 3 18"
+    expect next_reply
+      == if since.was_logged("by=brewer") { "OK" } else { "ERR waiting_for_readings" }
+    expect since.log_lines().count(line => line.contains("from=")) == 1
+    expect status("step") == "2/2" and status("state") == "waiting_for_readings"
   })
 }
 

@@ -22,6 +22,14 @@ pub fn send(datagram: Str, socket: Str = "controller") -> Text {
   write_bytes(socket, datagram, 1s).bytes().utf8_lossy().trim_end()
 }
 
+// Loads a batch whose first step has had all that it needs, except gravity below 1.015.
+pub fn load_stuck(batch: Str, controller: Str) {
+  expect ask("LOAD {batch} {controller} 0.001 18 primary,18,0s,1,below=1.015 rest,18,0s,1") == "OK"
+  for i in 1..=3 {
+    expect send("READING {controller} {i} 18 1.017") == "HOLD {i} 18"
+  }
+}
+
 // Returns a field from the first batch's status.
 pub fn status(field: Str) -> Text {
   reply = ask("STATUS")
