@@ -5,6 +5,7 @@ All 64 batches are loaded, each with the longest line allowed. FULL_BATCHES says
 get more readings than a batch keeps. It's 1 by default, since 64 takes minutes. The last batch is
 restarted in the middle of a ramp, unless it's one of those. One batch then gives way to one that
 has every condition and the widest tolerance, which costs the most to follow, and that's filled too.
+At the end the brewer finishes it with NEXT.
 """
 import os
 import signal
@@ -111,6 +112,23 @@ def restart(server, stop, exit_code, readings):
     return server
 
 
+def finish_by_hand(server):
+    """Kills the server as soon as NEXT has been answered."""
+    readings = ask("READINGS lager")
+    assert ask("NEXT ale-0") == ["ERR waiting_for_time"]
+    began = time.monotonic()
+    assert ask("NEXT lager".ljust(4_096)) == ["OK"]
+    print(f"NEXT took {(time.monotonic() - began) * 1000:.1f} ms")
+    server.kill()
+    server.wait(30)
+
+    server = start()
+    assert " state=finished " in ask("STATUS")[-1] and ask("READINGS lager") == readings
+    logged = 'schedule finished from="s" batch="lager" controller="wide" by=brewer\n'
+    assert open("server.log").read().count(logged) == 1
+    return server
+
+
 def main():
     server = start()
     for n in range(64):
@@ -137,6 +155,7 @@ def main():
     # After a kill, the log is run again. After SIGTERM, everything comes from the snapshot.
     server = restart(server, subprocess.Popen.kill, -signal.SIGKILL, readings)
     server = restart(server, subprocess.Popen.terminate, 0, readings)
+    server = finish_by_hand(server)
 
     server.terminate()
     assert server.wait(30) == 0

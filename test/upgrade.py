@@ -1,13 +1,14 @@
 #!/usr/bin/env python3
-"""Starts the built server on a folder that was written before steps had conditions."""
+"""Starts the built server on folders from before steps had conditions, and from before NEXT."""
 import base64
+import contextlib
 import os
 import socket
 import subprocess
 
 PORT = int(os.environ["PORT"])
 
-# That server was stopped with SIGTERM, after these loads and a few readings:
+# The server without conditions was stopped with SIGTERM, after these loads and a few readings:
 #   LOAD pale fv1 0.001 18 primary,18,0s,1 rise,21,2s,9 crash,2,1d,1
 #   LOAD stout fv2 0.002 20 primary,20,0s,1
 OLD_FILES = {
@@ -34,6 +35,27 @@ OLD_STATUS = [
 ]
 OLD_READINGS = ["OK 5"] + [f"{n} age={n}s temperature=18 gravity=1.0100" for n in range(1, 6)]
 
+# The server without NEXT was stopped the same way, after this load and three readings:
+#   LOAD porter fv4 0.001 18 primary,19,2s,9,below=1.015,steady=1d,rest=1h crash,2,1d,1
+STUCK_FILES = {
+    "state_machine.0": OLD_FILES["state_machine.0"],
+    "state_machine.1": base64.b64decode(
+        "CgoKCgoKCgoKCgoKCgoKCgoKCgoKCgoKCgoKCgoKCgoKCgoKCgoKCgoKCgoKCjE5OTAwMDg2OTAgIzIgMzk2Cgox"
+        "NzE1MTkyODIxIDAgU4O/VEayD91iQ2Z2NAMaWjkwYkNmdjSL3zDYXOplTH/ThzufjKlwvvPJKtel/UZwb3J0ZXKD"
+        "CyMxxNjGGbAn6guDIxAAgyMQAIMjEACDIxAAgyMQAIMjEACDIxAAgyMQAIMjEACDIxAAgyMQABrXFSCDOl70YQGd"
+        "+0oaIL8CogffMMgyoVLYXCi698Eq10dwcmltYXJ5GoCEHhmmJxwAYNcdFBow5gIakF8BGwCkk9ZFY3Jhc2gcAGDX"
+        "HRTg4BkgThkQJ+DpA7onuie6JxlVGKMC3WXFeRouCxCDTC3HQCvTGbonGiC/AgEagBYgg0wtx0Ar0xm6JxogvwIC"
+        "GgUhMINMLcdAK9MZuicaIL8CAwCCqxwouhrVsy8abr8CAIIuatjGGlo5MBrXFSAZVRgKCjIxODQyMTM0OTYgMSAK"
+    ),
+}
+STUCK_STATUS = [
+    "OK 1",
+    "porter controller=fv4 step=1/2 name=primary state=waiting_for_below elapsed=3s minimum=2s"
+    " target=18.0078 goal=19 readings=3 temperature=18 gravity=1.0170 silent=0s"
+    " below=1.0150 steady=2s/24h0m0s rest=2s/1h0m0s",
+]
+STUCK_READINGS = ["OK 3"] + [f"{n} age={n}s temperature=18 gravity=1.0170" for n in range(1, 4)]
+
 
 def ask(line):
     with socket.create_connection(("127.0.0.1", PORT + 1), timeout=30) as brewer:
@@ -49,15 +71,25 @@ def send(datagram):
         return udp.recv(256).decode().strip()
 
 
-os.mkdir("data", 0o700)
-for name, contents in OLD_FILES.items():
-    with open(f"data/{name}", "wb") as file:
-        file.write(contents)
+@contextlib.contextmanager
+def server_on(folder, files):
+    os.mkdir(folder, 0o700)
+    for name, contents in files.items():
+        with open(f"{folder}/{name}", "wb") as file:
+            file.write(contents)
 
-flags = ["--listen", f"127.0.0.1:{PORT}", "--brewer-port", str(PORT + 1), "--data", "data"]
-server = subprocess.Popen([os.environ["PROGRAM"], *flags], stdout=subprocess.PIPE)
-try:
-    assert server.stdout.readline() == b"ready\n"
+    flags = ["--listen", f"127.0.0.1:{PORT}", "--brewer-port", str(PORT + 1), "--data", folder]
+    server = subprocess.Popen([os.environ["PROGRAM"], *flags], stdout=subprocess.PIPE)
+    try:
+        assert server.stdout.readline() == b"ready\n"
+        yield
+        server.terminate()
+        assert server.wait(30) == 0
+    finally:
+        server.kill()
+
+
+with server_on("old", OLD_FILES):
     assert ask("STATUS") == OLD_STATUS
     assert ask("READINGS pale") == OLD_READINGS
 
@@ -66,7 +98,9 @@ try:
     assert send("READING fv1 6 18 1.01").startswith("HOLD 6 ")
     assert " step=3/3 name=crash " in ask("STATUS")[1]
 
-    server.terminate()
-    assert server.wait(30) == 0
-finally:
-    server.kill()
+with server_on("stuck", STUCK_FILES):
+    assert ask("STATUS") == STUCK_STATUS
+    assert ask("NEXT porter") == ["OK"]
+    assert " step=2/2 name=crash " in ask("STATUS")[1]
+    assert ask("READINGS porter") == STUCK_READINGS
+    assert send("READING fv4 3 18 1.017") == "STALE 3 18.0078 3"
