@@ -70,7 +70,7 @@ pub spec fn steps_done(batch: Batch) -> Int {
   batch.step_index + if batch.is_finished { 1 } else { 0 }
 }
 
-spec fn last_three_agree(batch: Batch) -> Bool {
+pub spec fn last_three_agree(batch: Batch) -> Bool {
   count = batch.readings.size
   count >= 3 and every i in count - 3..count {
     every j in count - 3..count {
@@ -119,6 +119,15 @@ pub spec fn describes(progress: Progress, before: Batch, after: Batch) -> Bool {
   }
 }
 
+// A new step starts with no time and no readings.
+spec fn is_at_start_of_step(batch: Batch, now: Uptime) -> Bool {
+  batch.step_began_at == now
+    and batch.ramp.since == now
+    and batch.step_gravities.size == 0
+    and batch.steady == Steady()
+    and batch.rest == Rest()
+}
+
 // What it means for a batch to have taken one more reading, at the time `now`.
 pub spec fn took_reading(before: Batch, after: Batch, reading: Reading, now: Uptime) -> Bool {
   step = before.schedule.steps[before.step_index]
@@ -145,12 +154,33 @@ pub spec fn took_reading(before: Batch, after: Batch, reading: Reading, now: Upt
         and (if step.steady is not none { after.steady == steady })
         and (if step.rest is not none { after.rest == rest })
     } else {
-      // A new step starts with no time and no readings.
-      after.step_began_at == now
-        and after.ramp.since == now
-        and after.step_gravities.size == 0
-        and after.steady == Steady()
-        and after.rest == Rest()
+      is_at_start_of_step(after, now)
+    }
+}
+
+// The brewer may end a step that has had its minimum time, and three readings that agree.
+pub spec fn may_end_step(batch: Batch, now: Uptime) -> Bool {
+  not batch.is_finished
+    and now - batch.step_began_at >= batch.schedule.steps[batch.step_index].minimum_time
+    and batch.step_gravities.size == 3
+    and last_three_agree(batch)
+}
+
+// What it means for the brewer to have ended a batch's step, at the time `now`.
+pub spec fn ended_step(before: Batch, after: Batch, now: Uptime) -> Bool {
+  after.name == before.name
+    and after.schedule == before.schedule
+    and after.loaded_at == before.loaded_at
+    and after.readings.items() == before.readings.items()
+    and steps_done(after) == steps_done(before) + 1
+    and if after.is_finished {
+      after.step_began_at == before.step_began_at
+        and after.ramp == before.ramp
+        and after.step_gravities == before.step_gravities
+        and after.steady == before.steady
+        and after.rest == before.rest
+    } else {
+      after.ramp.target == before.ramp.target and is_at_start_of_step(after, now)
     }
 }
 
@@ -198,6 +228,8 @@ pub fn Batch.waiting_for(self, now: Uptime) -> Wait {
 // The brewer may overrule a step's conditions, but not its minimum time or its three readings.
 pub fn Batch.end_step(edit self, now: Uptime) -> Progress {
   require @waiting_for(now) is :below | :steady | :rest | :nothing
+  claim ended_step(old self, self, now)
+  claim describes(result, old self, self)
 
   @advance(now)
 }

@@ -39,6 +39,12 @@ pub fn handle_connection(edit connection: listener.Connection, clock: RunClock) 
 }
 
 fn respond(request: Request, clock: RunClock) -> Text {
+  // Only NEXT asks the engine to end a step. It asks once, for the batch that it names, and is only
+  // answered here if the engine did so.
+  claim engine.end_step.calls.size == if request is :next(_) { 1 } else { 0 }
+  claim before engine.end_step(batch, _) { request == :next(batch) }
+  claim if request is :next(_) and succeeds { engine.end_step returned _ }
+
   match request {
     :load(batch, controller, schedule) => {
       engine.load(batch, controller, schedule, clock.now())

@@ -3,7 +3,9 @@
 must not panic
 
 import bytes { Bytes }
-import ./batch { Batch, Entry, Progress, Reading, describes, is_new, took_reading }
+import ./batch {
+  Batch, Entry, Progress, Reading, describes, ended_step, is_new, may_end_step, took_reading,
+}
 import ./schedule { Schedule }
 import ./units { Name, Sequence, Temperature, Uptime }
 
@@ -111,6 +113,30 @@ pub spec fn was_removed(before: Cellar, after: Cellar, name: Name, controller: N
     and leaves_others_alone(before, after, controller)
 }
 
+pub spec fn can_end_step(cellar: Cellar, name: Name, at: Uptime) -> Bool {
+  any _, batch in cellar.batches {
+    batch.name == name and may_end_step(batch, max(cellar.now, at))
+  }
+}
+
+// The batch of that name moves on by one step, and no other changes.
+pub spec fn was_moved_on(
+  before: Cellar,
+  after: Cellar,
+  name: Name,
+  at: Uptime,
+  ended: StepEnd,
+) -> Bool {
+  after.now == max(before.now, at)
+    and after.last_accepted == before.last_accepted
+    and before.batches.get(ended.controller) is some(earlier)
+    and after.batches.get(ended.controller) is some(batch)
+    and earlier.name == name
+    and ended_step(earlier, batch, after.now)
+    and describes(ended.progress, earlier, batch)
+    and leaves_others_alone(before, after, ended.controller)
+}
+
 // A reading is accepted exactly when there's a batch for it and its number is above the last.
 pub spec fn is_fresh(cellar: Cellar, controller: Name, sequence: Sequence) -> Bool {
   cellar.batches.has(controller) and (cellar.last_accepted.get(controller) else -1) < sequence
@@ -195,6 +221,10 @@ pub fn Cellar.remove(edit self, name: Name) -> Name fails Refusal {
 }
 
 pub fn Cellar.end_step(edit self, name: Name, at: Uptime) -> StepEnd fails Refusal {
+  claim succeeds == can_end_step(old self, name, at)
+  claim if fails { identical(self, old self) }
+  claim if succeeds { was_moved_on(old self, self, name, at, result) }
+
   controller = @controller_of(name) else fail :no_such_batch
   match @batches[controller].waiting_for(max(@now, at)) {  // A refusal mustn't move the clock.
     :brewer => fail :finished

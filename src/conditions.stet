@@ -1,6 +1,6 @@
 // Proves that a batch follows a step's conditions as the brewer would work them out, from every
 // reading that the step has had, whether or not it's still kept.
-import ./batch { Batch, Reading, is_new, steps_done, took_reading }
+import ./batch { Batch, Reading, ended_step, is_new, may_end_step, steps_done, took_reading }
 import ./history { Accepted, is_in_order }
 import ./rest { rested_time }
 import ./schedule { Schedule, Step }
@@ -92,6 +92,24 @@ pub proof fn moves_on_exactly_when_due(
     prove after.readings[count - 2].reading.gravity == history[history.size - 2].gravity
     prove after.readings[count - 3].reading.gravity == history[history.size - 3].gravity
   }
+}
+
+// The brewer may end a step exactly when it could end if it had no conditions.
+pub proof fn brewer_skips_only_conditions(batch: Batch, history: [Accepted], now: Uptime) {
+  require sums_up(batch, history)
+  claim may_end_step(batch, now)
+    == (not batch.is_finished and may_end_without_conditions(batch, history, now))
+}
+
+// The next step's conditions then start from zero, and a finished batch's two times go on.
+pub proof fn carries_on_after_brewer(
+  before: Batch,
+  after: Batch,
+  history: [Accepted],
+  now: Uptime,
+) {
+  require sums_up(before, history), ended_step(before, after, now)
+  claim if after.is_finished { sums_up(after, history) } else { sums_up(after, []) }
 }
 
 // `loose` is `strict` with any of its conditions left out.

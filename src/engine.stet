@@ -4,10 +4,10 @@ import bytes { Bytes }
 import error
 import tasks
 import server/state_machine
-import ./batch { Batch, Entry, Reading }
+import ./batch { Batch, Entry, Reading, last_three_agree, steps_done }
 import ./cellar {
-  Cellar, Receipt, Refusal, Rejection, StepEnd, can_load, explains, has_batch, is_fresh, was_loaded,
-  was_recorded, was_removed,
+  Cellar, Receipt, Refusal, Rejection, StepEnd, can_end_step, can_load, explains, has_batch,
+  is_fresh, was_loaded, was_moved_on, was_recorded, was_removed,
 }
 import ./report
 import ./run_clock { RunClock }
@@ -127,6 +127,13 @@ fn execute(edit cellar: Cellar, command: Command) -> Answer fails Denial {
       }
   }
 
+  claim if command is :end_step(name, at) {
+    succeeds == can_end_step(old cellar, name, at)
+      and if succeeds {
+        result is :step_ended(ended) and was_moved_on(old cellar, cellar, name, at, ended)
+      }
+  }
+
   claim if command is :tick(at) { succeeds and cellar.now == max((old cellar).now, at) }
 
   // Whatever the command is, no batch is lost or set back, unless the brewer removes it by name.
@@ -134,6 +141,21 @@ fn execute(edit cellar: Cellar, command: Command) -> Answer fails Denial {
     command == :remove(before.name)
       or (cellar.batches.get(controller) is some(after)
         and is_no_further_back(before, (old cellar).now, after, cellar.now))
+  }
+
+  // Nor is any batch hurried. It leaves one step at most, never before its minimum time or while
+  // gravity is moving, and only for its own controller's reading or when the brewer names it.
+  claim every controller, before in (old cellar).batches {
+    if cellar.batches.get(controller) is some(after) and steps_done(after) != steps_done(before) {
+      steps_done(after) == steps_done(before) + 1
+        and before.elapsed(cellar.now) >= before.step().minimum_time
+        and last_three_agree(after)
+        and match command {
+          :record(sender, _, _) => sender == controller
+          :end_step(name, _) => name == before.name
+          else => false
+        }
+    }
   }
 
   // Only an accepted reading from its own controller moves a batch's target, or uses up ramp time,
