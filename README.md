@@ -1,5 +1,5 @@
 # Fermentation step controller
-A server that takes each batch of beer through its temperature schedule. Each fermenter's controller sends its readings over UDP, and gets back the temperature to hold. A batch moves to its next step once the step's minimum time has passed, its gravity is stable, and any conditions that you gave the step are met. Everything is saved before it's answered, so a power cut doesn't set a batch back.
+A server that takes each batch of beer through its temperature schedule. Each fermenter's controller sends its readings over UDP, and gets back the temperature to hold. A batch moves to its next step once the step's minimum time has passed, its gravity is stable, and any conditions that you gave the step are met, or you overrule them with `NEXT`. Everything is saved before it's answered, so a power cut doesn't set a batch back.
 
 ## Running it
     stet build
@@ -45,8 +45,9 @@ A request is a line of up to 4,096 bytes. The reply is `OK`, or `OK n` and then 
 | Request | What it does |
 |-|-|
 | `LOAD batch controller tolerance start step…` | Starts a batch, with its target at `start`. Each step is `name,target,minimum time,ramp rate`, and then any conditions. A time is written as `90m`, `36h` or `3d`, and a rate is in °C per hour, above 0 and up to 200. The tolerance is from 0 to 0.7. |
-| `STATUS` | Lists the batches. `state` is `finished`, or names the first thing unmet: `waiting_for_time`, `waiting_for_readings`, `waiting_for_gravity`, `waiting_for_below`, `waiting_for_steady` or `waiting_for_rest`. With nothing unmet it's `waiting_for_readings`, since it takes a reading to move on. `target` is what the controller is told, `goal` is the step's target, and `silent` is the time since the last reading. |
+| `STATUS` | Lists the batches. `state` is `finished`, or names the first thing unmet: `waiting_for_time`, `waiting_for_readings`, `waiting_for_gravity`, `waiting_for_below`, `waiting_for_steady` or `waiting_for_rest`. With nothing unmet it's `waiting_for_readings`, since it takes a reading to move on by itself. `target` is what the controller is told, `goal` is the step's target, and `silent` is the time since the last reading. |
 | `READINGS batch` | Lists the batch's readings, oldest first, each with its sequence and the batch's age at the time. |
+| `NEXT batch` | Ends the batch's current step now, without waiting for its conditions. See [Moving on by hand](#moving-on-by-hand). |
 | `REMOVE batch` | Deletes the batch and its readings, and frees its controller. |
 
 The server holds 64 batches, each with its latest 100,000 readings. When all are that full, it needs about 1 GB of memory. NOTES.md has the finer rules.
@@ -64,21 +65,45 @@ With frequent readings, the last three nearly always agree. To make a step wait 
 
 **The tolerance must be wider than your hydrometer's noise.** Otherwise the noise keeps cutting the run short, and a step with `steady` may never end.
 
-A step ends at the first accepted reading at which its minimum time has passed, its last three readings agree and all of its conditions are met. Both times start from zero at each step. Rejected readings and time while the server is down add nothing, and readings that are no longer kept still count. A finished batch stays finished, and its two times go on following its readings.
+Unless you send `NEXT`, a step ends at the first accepted reading at which its minimum time has passed, its last three readings agree and all of its conditions are met. Both times start from zero at each step. Rejected readings and time while the server is down add nothing, and readings that are no longer kept still count. A finished batch stays finished, and its two times go on following its readings.
 
 A batch's line in `STATUS` ends with a field for each condition of its current step, as in `below=1.0150 steady=20h0m0s/48h0m0s rest=0s/3h0m0s`. Each pair is the time so far and the time needed.
 
 Times are written as a minimum time is, and the gravity as a reading's is. An unknown or repeated condition, or one without `=`, gets `ERR bad_step`. A bad value gets `ERR bad_below`, `ERR bad_steady` or `ERR bad_rest`. Nothing is loaded then.
 
+### Moving on by hand
+If a beer will never meet a step's `below`, `steady` or `rest`, send `NEXT batch`. The next step starts at that moment, with no time and no readings of its own, and its ramp starts from the target in force. At the last step, the batch finishes. It keeps its readings, and its controller keeps its last sequence number. The change is logged as usual, with `by=brewer`.
+
+**`NEXT` only skips those three conditions.** The step still needs its minimum time, and three readings of its own that agree. A `NEXT` that's refused changes nothing, and gets the first of these reasons that applies:
+
+| Reason | Meaning |
+|-|-|
+| `bad_arguments` | The name is missing, or there's a word after it. |
+| `bad_name` | The name is malformed. |
+| `no_such_batch` | No batch has that name. |
+| `finished` | The batch has finished already. |
+| `waiting_for_time` | The step's minimum time hasn't passed. |
+| `waiting_for_readings` | The step has had fewer than three readings. |
+| `waiting_for_gravity` | Its last three readings aren't within the tolerance of one another. |
+
+As with any change, `ERR try_later` means that it wasn't made, as when the disk is full. After `ERR outcome_unknown` or no reply, check `STATUS` before you send it again, since a second `NEXT` could end the following step.
+
 ## What's proved
 These are about the commands that change the saved state, and about the times that they're given.
 
 **Steps**
-- A batch moves on exactly when a reading arrives, the step's minimum time has passed, the step has had three readings, the last three are within the tolerance of one another, and all of the step's conditions are met. It moves by one step, and the new step starts with no time and no readings.
+- Apart from `NEXT`, a batch moves on exactly when a reading arrives, the step's minimum time has passed, the step has had three readings, the last three are within the tolerance of one another, and all of the step's conditions are met. It moves by one step, and the new step starts with no time and no readings.
 - The steady and rested times are exactly as defined above, over all of the step's accepted readings, kept or not. They start from zero at each step, and go on once the batch has finished.
 - A reading that ends a step would also have ended it with any of its conditions left out, given the same start and the same readings.
 - Only the last step finishes a batch, and it then stays finished.
+- No command, not even `NEXT`, moves a batch by more than one step, or before the step's minimum time has passed, or while its last three readings disagree. Only its own controller's reading, or a `NEXT` that names it, moves it at all.
 - No command loses a batch, or sets back its step, its time in that step or its number of readings, except the removal of that batch.
+
+**`NEXT`**
+- It's carried out exactly when the named batch is unfinished, and its step has had its minimum time and three readings, the last three of which agree. One that's refused changes nothing.
+- It ends one step. The next starts at that moment with no time and no readings, and with a ramp from the target in force. If it finishes the batch, the last step's time, ramp, steady time and rested time go on as they were.
+- It keeps the batch's readings and target, and changes no other batch and no controller's last number.
+- Of the brewer's requests, only `NEXT` asks the engine to end a step. It asks once, for the batch that it names, and gets `OK` only if the engine did so.
 
 **Targets**
 - At each reading, the target moves toward the current step's goal and never past it. It goes as far as the step's ramp rate allows, to within 0.0001 °C, and by no more than an hour's ramp at once.
@@ -91,7 +116,7 @@ These are about the commands that change the saved state, and about the times th
 - A reading is accepted exactly when its controller has a batch and its number is above the last one accepted. Any other reading changes nothing, and that last number never goes down.
 - An accepted reading is added after the earlier ones. They're all kept, except the oldest once there are 100,000.
 - A reading never changes another controller's batch or last number.
-- A controller is told `HOLD` only once the engine has taken its reading, and with the target that the engine gave. `STALE` has the target and the last number that the engine gave too. The code that handles datagrams can't load or remove a batch.
+- A controller is told `HOLD` only once the engine has taken its reading, and with the target that the engine gave. `STALE` has the target and the last number that the engine gave too. The code that handles datagrams can't load or remove a batch, or give the command for `NEXT`.
 
 **Loads and removals**
 - A batch is loaded exactly when its name and its controller are free and there's room. It starts at its first step and its start temperature, with no time and no readings. No two batches have the same name.
@@ -110,10 +135,12 @@ No input makes the commands, the queries, the `STATUS` lines or the two parsers 
 
 ## What's only tested
 - That steps, conditions, elapsed, steady and rested times, targets and readings are the same after a shutdown, a kill, a power cut or an upgrade, and that nothing answered is lost when the disk fails. That's tested on a simulated machine. The built server is also killed and shut down with a full batch in it, and has to give the same `STATUS`, times included, and the same readings.
-- That a data folder from before steps had conditions opens, and its batches carry on.
+- That a `NEXT` that got `OK` stands after a shutdown, a kill or a power cut.
+- That a data folder from before steps had conditions, or from before `NEXT`, opens, and its batches carry on.
 - That a condition on one step doesn't make a later step end sooner.
 - That the clock counts running time, carries on from its saved time, and ignores outages and changes of date.
-- That requests are parsed correctly and become the right command, which reason a refused load gives, that the engine's answer is passed on as it is, how a target is written out, and what the other replies and the logs say.
+- That requests are parsed correctly and become the right command, which reason a refused `LOAD` or `NEXT` gives, that the engine's answer is passed on as it is, how a target is written out, and what the other replies and the logs say.
 - What `STATUS` and `READINGS` say. Whole `STATUS` lines are compared with a plain model after every command, on schedules of up to twelve steps.
 - The limits on the brewer's connections.
+- Several `NEXT`s at once, and one at the same time as a reading.
 - Several controllers on a network that loses, repeats and delays packets, and a flood of stray ones.
