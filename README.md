@@ -89,45 +89,56 @@ If a beer will never meet a step's `below`, `steady` or `rest`, send `NEXT batch
 As with any change, `ERR try_later` means that it wasn't made, as when the disk is full. After `ERR outcome_unknown` or no reply, check `STATUS` before you send it again, since a second `NEXT` could end the following step.
 
 ## What's proved
-These are about the commands that change the saved state, and about the times that they're given.
+The server turns each reading, `LOAD`, `REMOVE` and `NEXT` into a *command*, stamped with its running time. The rules below are proved of what those commands do to your batches.
 
-**Steps**
-- Apart from `NEXT`, a batch moves on exactly when a reading arrives, the step's minimum time has passed, the step has had three readings, the last three are within the tolerance of one another, and all of the step's conditions are met. It moves by one step, and the new step starts with no time and no readings.
+**The code around the commands is mostly only tested:** parsing a request, keeping the time, handing over the right command, and sending the right reply. [Replies](#replies) has the parts of it that are proved.
+
+The proofs assume that memory doesn't run out. When it or the disk is short, a command that would be accepted may be refused.
+
+### Steps
+- Apart from `NEXT`, a batch moves on exactly when a reading is accepted, the step's minimum time has passed, the step has had three readings, the last three are within the tolerance of one another, and all of the step's conditions are met. It moves by one step, and the new step starts with no time and no readings.
 - The steady and rested times are exactly as defined above, over all of the step's accepted readings, kept or not. They start from zero at each step, and go on once the batch has finished.
 - A reading that ends a step would also have ended it with any of its conditions left out, given the same start and the same readings.
 - Only the last step finishes a batch, and it then stays finished.
 - No command, not even `NEXT`, moves a batch by more than one step, or before the step's minimum time has passed, or while its last three readings disagree. Only its own controller's reading, or a `NEXT` that names it, moves it at all.
 - No command loses a batch, or sets back its step, its time in that step or its number of readings, except the removal of that batch.
 
-**`NEXT`**
+### `NEXT`
 - It's carried out exactly when the named batch is unfinished, and its step has had its minimum time and three readings, the last three of which agree. One that's refused changes nothing.
 - It ends one step. The next starts at that moment with no time and no readings, and with a ramp from the target in force. If it finishes the batch, the last step's time, ramp, steady time and rested time go on as they were.
 - It keeps the batch's readings and target, and changes no other batch and no controller's last number.
-- Of the brewer's requests, only `NEXT` asks the engine to end a step. It asks once, for the batch that it names, and gets `OK` only if the engine did so.
 
-**Targets**
-- At each reading, the target moves toward the current step's goal and never past it. It goes as far as the step's ramp rate allows, to within 0.0001 °C, and by no more than an hour's ramp at once.
-- Only an accepted reading moves a target. `STALE` repeats exactly the target in force, which is the one that the latest accepted reading set, or else the start temperature.
-- The targets of any two accepted readings in one step differ by no more than the rate allows for the time between them, rounded up to 0.0001 °C. If that's an hour or less, they differ by no more than the rate. So the rate is measured between moves, and a `STALE` in between makes no difference to it.
-- With a reading at least every hour, a ramp keeps up with its rate until it reaches the goal, to within 0.0001 °C in all and a microsecond for each reading.
-- A target is never colder or warmer than everything in the schedule.
+### Targets
+- At each accepted reading, the target moves toward the current step's goal and never past it. It goes as far as the step's ramp rate allows, to within 0.0001 °C, and by no more than an hour's ramp at once.
+- Only an accepted reading moves a target. A repeated or late one gets the target in force, which is the one that the latest accepted reading set, or else the start temperature.
+- The targets of any two accepted readings in one step differ by no more than the rate allows for the time between them, rounded up to 0.0001 °C. If that's an hour or less, they differ by no more than an hour's ramp.
+- With an accepted reading at least every hour, a ramp keeps up with its rate until it reaches the goal. It lags by at most 0.0001 °C, plus a microsecond for each reading.
+- A target stays between the schedule's lowest and highest temperatures, counting its start temperature.
 
-**Readings**
+### Readings
 - A reading is accepted exactly when its controller has a batch and its number is above the last one accepted. Any other reading changes nothing, and that last number never goes down.
 - An accepted reading is added after the earlier ones. They're all kept, except the oldest once there are 100,000.
 - A reading never changes another controller's batch or last number.
-- A controller is told `HOLD` only once the engine has taken its reading, and with the target that the engine gave. `STALE` has the target and the last number that the engine gave too. The code that handles datagrams can't load or remove a batch, or give the command for `NEXT`.
 
-**Loads and removals**
+### Loads and removals
 - A batch is loaded exactly when its name and its controller are free and there's room. It starts at its first step and its start temperature, with no time and no readings. No two batches have the same name.
 - A removal deletes the batch of that name, if there is one.
 - Neither changes another batch or any controller's last number, and one that's refused changes nothing.
 
-**Restarts**
-- A snapshot reads back as the state that was written, with every step, condition, time, target, reading and last number. A logged command reads back as the same command, with its time, and running it reads no clock or anything else outside the state.
-- That proof stops at the bytes. Stet's server/state_machine puts them on disk. It has its own proof that a command is saved before it's answered and is run again at a restart, but its snapshots are only tested. So the restart as a whole is only tested too.
+### Replies
+Each of these rules is proved only in part.
+- A controller gets `HOLD` only for an accepted reading, and `HOLD` and `STALE` carry the target in force. It's proved that the right reply and numbers are chosen, given the command's result.
+- `NEXT` gets `OK` only if its step was ended. It's proved that `NEXT` asks once to end the named batch's step, that it fails if that fails, and that the brewer's other requests never ask.
+- No datagram loads or removes a batch, or acts as `NEXT`. It's proved that the code for datagrams never calls the brewer's three functions for those jobs.
 
-No input makes the commands, the queries, the `STATUS` lines or the two parsers panic. The proofs assume that memory doesn't run out. When it or the disk is short, a command that would be accepted may be refused.
+### Restarts
+A restart reads a *snapshot* of all the batches, and runs the commands that were saved after it. **The restart as a whole is only tested.** These parts are proved:
+- A snapshot's bytes read back with every step, condition, time, target, reading and last number as they were. Getting those bytes to the disk and back is only tested.
+- A saved command reads back as the same command, with its time, and has the same result when it's run again.
+- Stet's server/state_machine has its own proof that a command is saved before it's answered, and is run again at a restart.
+
+### Crashes
+No input crashes the code that parses a request or a datagram, runs a command, looks up a batch or writes a `STATUS` line.
 
 ## What's checked at run time
 - The range of each number and the spelling of each name, as a request or a datagram is read.
@@ -139,7 +150,7 @@ No input makes the commands, the queries, the `STATUS` lines or the two parsers 
 - That a data folder from before steps had conditions, or from before `NEXT`, opens, and its batches carry on.
 - That a condition on one step doesn't make a later step end sooner.
 - That the clock counts running time, carries on from its saved time, and ignores outages and changes of date.
-- That requests are parsed correctly and become the right command, which reason a refused `LOAD` or `NEXT` gives, that the engine's answer is passed on as it is, how a target is written out, and what the other replies and the logs say.
+- That requests are parsed correctly and become the right command, which reason a refused `LOAD` or `NEXT` gives, that a command's result is passed on as it is, how a target is written out, that the right reply is sent, and what the logs say.
 - What `STATUS` and `READINGS` say. Whole `STATUS` lines are compared with a plain model after every command, on schedules of up to twelve steps.
 - The limits on the brewer's connections.
 - Several `NEXT`s at once, and one at the same time as a reading.
