@@ -29,3 +29,30 @@ These gaps can hurt too, and behave as NOTES.md says. The owner has already chos
 
 ### What's called proved
 I read each sentence against its claims. The rules for steps, targets, readings, loads and removals hold as written. Three sentences about requests and replies said too much. In a scratch copy, every claim was still proved with these three slips together: a refused `NEXT` was answered `OK`, every reply to a controller began `HOLD 1 99`, and each reading also gave the command for `NEXT`. The program has none of them. README.md now says which part is proved.
+
+## 2027-01-07, at 3ce23ab
+**One bug found.** I looked where the review above didn't, all on the built server. `STET_MEMORY` stood in for a smaller machine, since without it the limit is the machine's whole memory.
+
+### Bug: with the 1 GB that README.md asks for, a full server can't be upgraded, and with a little more it crashes
+**Input.** Start on an empty folder with `STET_MEMORY=1G`. For each N from 0 to 63, send `LOAD bN fvN 0.001 18 p,18,1d,1`, and then `READING fvN S 18.0625 1.05` for each S from 0 to 100,099, a hundred at a time. That takes about two minutes. Stop the server with SIGTERM, and start another build on the folder. Mine differed by one log message. Then do it all again with `STET_MEMORY=1200M`, but restart the same build, and go on sending each controller's reading once a second.
+
+**The right answer.** The other build opens the folder, and the server keeps running. README.md says that 64 full batches need "about 1 GB of memory", and that stopping with SIGTERM is all that an upgrade takes.
+
+**What it did.**
+- **With `1G`,** SIGTERM ended it with exit code 0, but the other build exited with 2: "another build stopped without a snapshot". README.md's remedy, to start the old build once first, changed nothing. The log said "the state is too large to be saved whole, so its log keeps growing, and each start takes longer". No reply showed that. The folder did open with `DATA_NEW_RULES=1`, which README.md doesn't mention.
+- **With `1200M`,** the first SIGTERM gave exit code 0 and the next three gave 101. Left running, it died by itself after three minutes, with "task stopped: Memory" and exit code 101, which left all 64 controllers unanswered.
+- **Giving the `1G` server a little more memory made it worse.** On its 200 MB folder, with `1150M`, `1200M` or `1250M`, it answered a reading and then died with 101 within seconds, at nine starts out of nine.
+
+I saw no answered reading lost. That folder was fine with `1300M`, `1500M` and `2G`, and so was a new one with `1400M`. Smaller machines reach "too large to be saved whole" sooner: at 31 full batches with `512M`, 16 with `256M`, and 8 with `128M`.
+
+### For the owner to decide
+1. **The server can swap two readings that arrived in order, and so lose one.** A controller sent each number once, in order, a hundred at a time, as it might after a break in its Wi-Fi. Reading 352275 got `STALE 352275 18 352277`. That happened to 4 readings in 1.3 million while I kept pausing the server for a few milliseconds, with the sender held to one core so that the system kept their order. Without pauses it happened to 2 in about 70 million. I didn't count it as a bug, since the controller is told, and a network may do the same. But test/run.py expects `HOLD` for every reading of such a burst, so it could fail now and then on a busy machine.
+2. **When memory runs out, every schedule stops.** With `400M`, during the 55th batch, readings got `RETRY`, even for a batch that was already full and so wouldn't grow. With `128M` and 17 full batches, `READINGS` reset the connection with no reply. README.md allows for refusals when memory is short.
+
+### What else I tried, and found right
+- **Signals and the log.** SIGINT, SIGHUP, SIGQUIT, SIGUSR1, SIGUSR2 and SIGPIPE lost nothing, though SIGHUP and the two SIGUSRs end the server. It kept answering with standard error closed, on a broken pipe, or on a full device.
+- **Restarts during a start.** After 120 kills and shutdowns, each within 0.35 s of starting, a batch had the same 60,000 readings.
+- **Other builds.** Folders from 7cd3942, bdc92b8 and 69b247b, stopped in the middle of a ramp, gave the same `STATUS` and readings, and kept a removed batch's last sequence number. A folder that had had a `NEXT` opened in the build from before `NEXT`. The same source, built in another folder, opened data that was left by a crash.
+- **Every temperature and gravity.** All 2,000,001 temperatures and 7,001 gravities came back exactly from `READINGS`.
+- **Controllers.** IPv6, `localhost`, a second loopback address, 2,000 senders that left before their replies, empty datagrams, and what firmware might send: CRLF, a closing NUL, `%f`, `nan`, `-127`, `-0.00`, and two readings in one datagram.
+- **The brewer.** 6,000 requests sent without waiting, a blank line between two requests, a byte order mark, decimal commas, months, and a space before a condition. No mistyped step was loaded.
