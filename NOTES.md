@@ -1,7 +1,7 @@
 # Notes
 
 ## Open questions about the spec
-- Should `NEXT` also skip a step's minimum time, or its three readings that agree? Its ticket says "at once", but only lifts `below`, `steady` and `rest`, and SPEC.md and rules 1 and 2 have no exception. So `NEXT` is refused until those two rules are met. That leaves a batch stuck if its controller dies before the step has three readings that agree, or if its minimum time was mistyped.
+None.
 
 ## Rules that must always hold
 1. My batch never leaves a step before the step's minimum time has passed.
@@ -16,11 +16,13 @@
 10. A condition never lets a step end sooner than it would without it.
 11. One `NEXT` ends one step at most, and only of the batch that I named. One that's refused changes nothing.
 12. A `NEXT` that got `OK` still stands after a restart or a power cut.
+13. A `NEXT` that names a step never ends any other step, however often or late it arrives.
 
 ## Other rules
 **Steps**
 - "Its last three" readings are the step's. Readings from an earlier step don't count, so a step with no minimum time still takes three readings, even with `NEXT`. The reading that ends a step belongs to that step, and adds nothing to the next one's steady or rested time.
 - The three readings may be any distance apart. Frequent ones nearly always agree, so it takes `steady` or `below` to make such a step wait for the beer.
+- `NEXT` never skips a step's minimum time or its three readings that agree. So a batch stays stuck if its controller dies before those readings, or if its minimum time was mistyped.
 - A step doesn't wait for its target to reach the goal, so without `rest` it can end before the beer gets there. The next ramp starts from wherever the target has got to.
 - The last step ends by the same rule as the others. The batch is then `finished`, and goes on taking readings and holding that step's target until it's removed.
 - A step's time starts when the batch is loaded or moves on, even if its controller is silent.
@@ -36,6 +38,7 @@
 
 **Readings**
 - Only a batch's latest 100,000 readings are kept, and a finished batch goes on pushing old ones out. Those that have gone still count toward the steady and rested times.
+- Two readings that are sent in a burst may be taken out of order, even if they arrive in order. The earlier one then gets `STALE`, and isn't kept.
 - A controller that has lost its counter has its readings rejected until it counts on from the last number accepted. Nothing ever lowers that number, so a controller that has sent the largest one needs a new name.
 - A controller's last sequence number outlasts its batch. A rejected reading doesn't use up its number, so a late one with a higher number can count toward the controller's next batch.
 - There's no sign-in, so anyone who can reach the UDP port can speak for any controller, or fill the log, which gets a line for each rejected reading.
@@ -43,6 +46,8 @@
 **The brewer**
 - Schedules can only be changed from the server's own machine.
 - `NEXT` goes by the clock when it arrives. So it can work while `STATUS`, which is up to ten seconds behind, still says `waiting_for_time`.
+- The step in `NEXT` is written in digits alone, so `+1` gets `bad_arguments`. A number past the last step gets `wrong_step`, however large it is.
+- `NEXT` goes by a batch's name and its step's number. So once a batch is removed and its name is loaded again, a late `NEXT` is for the new batch.
 - A controller has one batch at a time, and no two batches have the same name. A schedule can't be edited, so remove the batch and load it again.
 - A `LOAD` gets the error of its leftmost bad step. Within a step, `bad_step` comes first, and then the leftmost bad value, be it a condition's or not.
 - The brewer may have 16 connections. One is closed after ten idle minutes, or after a line that isn't a command.
