@@ -47,7 +47,7 @@ A request is a line of up to 4,096 bytes. The reply is `OK`, or `OK n` and then 
 | `LOAD batch controller tolerance start step…` | Starts a batch, with its target at `start`. Each step is `name,target,minimum time,ramp rate`, and then any conditions. A time is written as `90m`, `36h` or `3d`, and a rate is in °C per hour, above 0 and up to 200. The tolerance is from 0 to 0.7. |
 | `STATUS` | Lists the batches. `state` is `finished`, or names the first thing unmet: `waiting_for_time`, `waiting_for_readings`, `waiting_for_gravity`, `waiting_for_below`, `waiting_for_steady` or `waiting_for_rest`. With nothing unmet it's `waiting_for_readings`, since it takes a reading to move on by itself. `target` is what the controller is told, `goal` is the step's target, and `silent` is the time since the last reading. |
 | `READINGS batch` | Lists the batch's readings, oldest first, each with its sequence and the batch's age at the time. |
-| `NEXT batch` | Ends the batch's current step now, without waiting for its conditions. See [Moving on by hand](#moving-on-by-hand). |
+| `NEXT batch step` | Ends that step of the batch now, without waiting for its conditions. Plain `NEXT batch` ends whichever step it's at. See [Moving on by hand](#moving-on-by-hand). |
 | `REMOVE batch` | Deletes the batch and its readings, and frees its controller. |
 
 The server holds 64 batches, each with its latest 100,000 readings. When all are that full, it needs about 1 GB of memory. NOTES.md has the finer rules.
@@ -72,21 +72,24 @@ A batch's line in `STATUS` ends with a field for each condition of its current s
 Times are written as a minimum time is, and the gravity as a reading's is. An unknown or repeated condition, or one without `=`, gets `ERR bad_step`. A bad value gets `ERR bad_below`, `ERR bad_steady` or `ERR bad_rest`. Nothing is loaded then.
 
 ### Moving on by hand
-If a beer will never meet a step's `below`, `steady` or `rest`, send `NEXT batch`. The next step starts at that moment, with no time and no readings of its own, and its ramp starts from the target in force. At the last step, the batch finishes. It keeps its readings, and its controller keeps its last sequence number. The change is logged as usual, with `by=brewer`.
+If a beer will never meet a step's `below`, `steady` or `rest`, send `NEXT batch step`, with the step's number as `STATUS` shows it. So for `step=1/3`, send `NEXT pale 1`. The next step starts at that moment, with no time and no readings of its own, and its ramp starts from the target in force. At the last step, the batch finishes. It keeps its readings, and its controller keeps its last sequence number. The change is logged as usual, with `by=brewer`.
+
+**Always name the step.** A `NEXT` that names one never ends any other, so it's safe to send again. Plain `NEXT batch` ends whichever step the batch is at, so sent twice it can skip a rest, and there's no way back.
 
 **`NEXT` only skips those three conditions.** The step still needs its minimum time, and three readings of its own that agree. A `NEXT` that's refused changes nothing, and gets the first of these reasons that applies:
 
 | Reason | Meaning |
 |-|-|
-| `bad_arguments` | The name is missing, or there's a word after it. |
+| `bad_arguments` | The name is missing, the step isn't a whole number from 1, or there's a word after the step. |
 | `bad_name` | The name is malformed. |
 | `no_such_batch` | No batch has that name. |
 | `finished` | The batch has finished already. |
+| `wrong_step` | The batch isn't at the step that you named. |
 | `waiting_for_time` | The step's minimum time hasn't passed. |
 | `waiting_for_readings` | The step has had fewer than three readings. |
 | `waiting_for_gravity` | Its last three readings aren't within the tolerance of one another. |
 
-As with any change, `ERR try_later` means that it wasn't made, as when the disk is full. After `ERR outcome_unknown` or no reply, check `STATUS` before you send it again, since a second `NEXT` could end the following step.
+As with any change, `ERR try_later` means that it wasn't made, as when the disk is full. After `ERR outcome_unknown` or no reply, send the same `NEXT batch step` again. If the step has ended, that gets `wrong_step` or `finished`.
 
 ## What's proved
 The server turns each reading, `LOAD`, `REMOVE` and `NEXT` into a *command*, stamped with its running time. The rules below are proved of what those commands do to your batches.
@@ -104,7 +107,8 @@ The proofs assume that memory doesn't run out. When it or the disk is short, a c
 - No command loses a batch, or sets back its step, its time in that step or its number of readings, except the removal of that batch.
 
 ### `NEXT`
-- It's carried out exactly when the named batch is unfinished, and its step has had its minimum time and three readings, the last three of which agree. One that's refused changes nothing.
+- It's carried out exactly when the named batch is unfinished, it's at the named step if one is named, and its step has had its minimum time and three readings, the last three of which agree. One that's refused changes nothing.
+- One that names a step never ends any other.
 - It ends one step. The next starts at that moment with no time and no readings, and with a ramp from the target in force. If it finishes the batch, the last step's time, ramp, steady time and rested time go on as they were.
 - It keeps the batch's readings and target, and changes no other batch and no controller's last number.
 
@@ -128,7 +132,7 @@ The proofs assume that memory doesn't run out. When it or the disk is short, a c
 ### Replies
 Each of these rules is proved only in part.
 - A controller gets `HOLD` only for an accepted reading, and `HOLD` and `STALE` carry the target in force. It's proved that the right reply and numbers are chosen, given the command's result.
-- `NEXT` gets `OK` only if its step was ended. It's proved that `NEXT` asks once to end the named batch's step, that it fails if that fails, and that the brewer's other requests never ask.
+- `NEXT` gets `OK` only if its step was ended. It's proved that `NEXT` asks once, for the batch and step that it names, that it fails if that fails, and that the brewer's other requests never ask.
 - No datagram loads or removes a batch, or acts as `NEXT`. It's proved that the code for datagrams never calls the brewer's three functions for those jobs.
 
 ### Restarts

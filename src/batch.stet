@@ -6,7 +6,7 @@ import ./ramp { Ramp }
 import ./rest { Rest }
 import ./schedule { Schedule, Step }
 import ./steady { Steady }
-import ./units { Gravity, Name, Sequence, Temperature, Uptime }
+import ./units { Gravity, Name, Sequence, StepNumber, Temperature, Uptime }
 
 // That's 69 days at a reading a minute. After that the oldest go, since refusing new ones would
 // stall the schedule.
@@ -55,6 +55,8 @@ pub fn Batch.new(name: Name, schedule: Schedule, now: Uptime) -> Batch {
 }
 
 pub fn Batch.step(self) -> read Step { @schedule.steps[@step_index] }
+
+pub fn Batch.step_number(self) -> StepNumber { @step_index + 1 }
 
 // What its controller is told to hold.
 pub fn Batch.target(self) -> Temperature { @ramp.target }

@@ -39,11 +39,11 @@ pub fn handle_connection(edit connection: listener.Connection, clock: RunClock) 
 }
 
 fn respond(request: Request, clock: RunClock) -> Text {
-  // Only NEXT asks the engine to end a step. It asks once, for the batch that it names, and is only
-  // answered here if the engine did so.
-  claim engine.end_step.calls.size == if request is :next(_) { 1 } else { 0 }
-  claim before engine.end_step(batch, _) { request == :next(batch) }
-  claim if request is :next(_) and succeeds { engine.end_step returned _ }
+  // Only NEXT asks the engine to end a step. It asks once, for the batch and step that it names,
+  // and is only answered here if the engine did so.
+  claim engine.end_step.calls.size == if request is :next(_, _) { 1 } else { 0 }
+  claim before engine.end_step(batch, step, _) { request == :next(batch, step) }
+  claim if request is :next(_, _) and succeeds { engine.end_step returned _ }
 
   match request {
     :load(batch, controller, schedule) => {
@@ -56,8 +56,8 @@ fn respond(request: Request, clock: RunClock) -> Text {
       logging.info("batch removed", [("batch", "{batch}"), ("controller", "{controller}")])
       "OK\n"
     }
-    :next(batch) => {
-      ended = engine.end_step(batch, clock.now())
+    :next(batch, step) => {
+      ended = engine.end_step(batch, step, clock.now())
       report.log_progress(batch, ended.controller, ended.progress, by: "brewer")
       "OK\n"
     }

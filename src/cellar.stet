@@ -7,7 +7,7 @@ import ./batch {
   Batch, Entry, Progress, Reading, describes, ended_step, is_new, may_end_step, took_reading,
 }
 import ./schedule { Schedule }
-import ./units { Name, Sequence, Temperature, Uptime }
+import ./units { Name, Sequence, StepNumber, Temperature, Uptime }
 
 const max_batches = 64
 
@@ -58,6 +58,7 @@ pub type Refusal =
   | too_many_batches
   | no_such_batch
   | finished
+  | wrong_step
   | waiting_for_time
   | waiting_for_readings
   | waiting_for_gravity
@@ -113,9 +114,11 @@ pub spec fn was_removed(before: Cellar, after: Cellar, name: Name, controller: N
     and leaves_others_alone(before, after, controller)
 }
 
-pub spec fn can_end_step(cellar: Cellar, name: Name, at: Uptime) -> Bool {
+pub spec fn can_end_step(cellar: Cellar, name: Name, step: StepNumber?, at: Uptime) -> Bool {
   any _, batch in cellar.batches {
-    batch.name == name and may_end_step(batch, max(cellar.now, at))
+    batch.name == name
+      and (step is none or step == batch.step_index + 1)
+      and may_end_step(batch, max(cellar.now, at))
   }
 }
 
@@ -220,13 +223,20 @@ pub fn Cellar.remove(edit self, name: Name) -> Name fails Refusal {
   controller
 }
 
-pub fn Cellar.end_step(edit self, name: Name, at: Uptime) -> StepEnd fails Refusal {
-  claim succeeds == can_end_step(old self, name, at)
+// Ends the batch's current step. If `step` is given, it has to be that one.
+pub fn Cellar.end_step(edit self, name: Name, step: StepNumber?, at: Uptime) -> StepEnd
+    fails Refusal {
+  claim succeeds == can_end_step(old self, name, step, at)
   claim if fails { identical(self, old self) }
   claim if succeeds { was_moved_on(old self, self, name, at, result) }
 
   controller = @controller_of(name) else fail :no_such_batch
-  match @batches[controller].waiting_for(max(@now, at)) {  // A refusal mustn't move the clock.
+  batch = @batches[controller]
+  if step is some(number) and number != batch.step_number() and not batch.is_finished {
+    fail :wrong_step
+  }
+
+  match batch.waiting_for(max(@now, at)) {  // A refusal mustn't move the clock.
     :brewer => fail :finished
     :time => fail :waiting_for_time
     :readings => fail :waiting_for_readings

@@ -27,11 +27,19 @@ table Pause | seconds: Int {
   night     | 40_000
 }
 
+// Which step a NEXT names, if any, counting from the one that its batch is at.
+table Aim | offset: Int? {
+  unnamed | none
+  earlier | -1
+  current | 0
+  later   | 1
+}
+
 type Action =
   | report(Tank, Jump, Wobble, Warmth, Pause)
   | tick(Pause)
   | reload(Tank)
-  | next(Tank, Pause)
+  | next(Tank, Aim, Pause)
 
 data ModelStep {
   goal: Int,
@@ -142,8 +150,9 @@ fn ModelBatch.move_on(edit self) {
 }
 
 // Why a NEXT that comes after this many more seconds is refused.
-fn ModelBatch.next_refusal(self, seconds: Int) -> Refusal? {
+fn ModelBatch.next_refusal(self, step: StepNumber?, seconds: Int) -> Refusal? {
   if @is_finished() { return :finished }
+  if step is some(number) and number != @steps_done + 1 { return :wrong_step }
   if @elapsed + seconds < @steps[@step_index()].minimum { return :waiting_for_time }
   if @in_step.size < 3 { return :waiting_for_readings }
   if not @is_stable() { return :waiting_for_gravity }
@@ -240,11 +249,13 @@ fn compare(steps: List<ModelStep>, actions: [Action]) -> List<Int> {
         load_tank(edit cellar, tank, steps)
         models[Int(tank)] = ModelBatch { steps }
       }
-      :next(tank, pause) => {
+      :next(tank, aim, pause) => {
+        current = models[Int(tank)].step_index() + 1
+        step: StepNumber? = if aim.offset is some(offset) { max(current + offset, 1) } else { none }
         at = 1s * (now + pause.seconds)
-        if models[Int(tank)].next_refusal(pause.seconds) is some(refusal) {
+        if models[Int(tank)].next_refusal(step, pause.seconds) is some(refusal) {
           before = copy cellar
-          _ = cellar.end_step(tank.name, at) catch e {
+          _ = cellar.end_step(tank.name, step, at) catch e {
             expect e == refusal and cellar == before
             continue
           }
@@ -256,7 +267,7 @@ fn compare(steps: List<ModelStep>, actions: [Action]) -> List<Int> {
         for edit model in models { model.pass(pause.seconds) }
 
         models[Int(tank)].move_on()
-        expect cellar.end_step(tank.name, at).controller == tank.name
+        expect cellar.end_step(tank.name, step, at).controller == tank.name
       }
     }
 
@@ -331,8 +342,8 @@ test "the cellar agrees with the model when the brewer ends steps" (seed: u64) {
   var rng = random.new(seed), actions = List<Action>()
   for _ in 0..150 {
     actions.push(random_report(edit rng))
-    if rng.below(3) == 0 {
-      actions.push(:next(Tank.all[rng.below(2)], Pause.all[rng.below(4)]))
+    if rng.below(3) != 0 {
+      actions.push(:next(Tank.all[rng.below(2)], Aim.all[rng.below(4)], Pause.all[rng.below(4)]))
     }
   }
 
@@ -368,7 +379,7 @@ test "a batch is never ahead of one that gets the same readings and lacks a cond
     if has_brewer and rng.below(4) == 0 {
       now += 1s * Pause.all[rng.below(4)].seconds
       for tank in Tank.all {
-        _ = cellar.end_step(tank.name, now) catch _ { continue }
+        _ = cellar.end_step(tank.name, none, now) catch _ { continue }
       }
     }
 
@@ -393,8 +404,8 @@ test "the brewer can end a step from its minimum time on, and a late command cou
     _ = cellar.record("left", Reading { sequence, temperature: 18, gravity: 1.05 }, 1m)
   }
 
-  expect cellar.end_step("left", 30m - 1us) fails :waiting_for_time
+  expect cellar.end_step("left", none, 30m - 1us) fails :waiting_for_time
   cellar.tick(30m)
-  expect cellar.end_step("left", 2m).progress == :advanced("rest-0", "rest-1")
+  expect cellar.end_step("left", none, 2m).progress == :advanced("rest-0", "rest-1")
   expect cellar.now == 30m and cellar.batches["left"].elapsed(cellar.now) == 0s
 }

@@ -12,7 +12,7 @@ import ./cellar {
 import ./report
 import ./run_clock { RunClock }
 import ./schedule { Schedule }
-import ./units { Name, Uptime }
+import ./units { Name, StepNumber, Uptime }
 
 // How often the run clock is saved between readings. That's the most that a restart sets it back.
 const tick_interval = 10s
@@ -24,6 +24,7 @@ pub type Command =
   | record(controller: Name, reading: Reading, at: Uptime)
   | tick(at: Uptime)
   | end_step(batch: Name, at: Uptime)
+  | end_named_step(batch: Name, step: StepNumber, at: Uptime)
 
 pub Command is Bytes
 
@@ -55,7 +56,7 @@ pub fn run(folder: Path, serve: concurrent fn(RunClock) fails error.Error) {
 fn may_grow(command: Command) -> Bool {
   match command {
     :load(_, _, _, _) | :record(_, _, _) => true
-    :remove(_) | :tick(_) | :end_step(_, _) => false
+    :remove(_) | :tick(_) | :end_step(_, _) | :end_named_step(_, _, _) => false
   }
 }
 
@@ -75,7 +76,7 @@ fn precheck(cellar: Cellar, command: Command) fails Denial {
   claim succeeds == match command {
     :record(controller, reading, _) => is_fresh(cellar, controller, reading.sequence)
     :tick(_) => cellar.batches.size > 0
-    :load(_, _, _, _) | :remove(_) | :end_step(_, _) => true
+    :load(_, _, _, _) | :remove(_) | :end_step(_, _) | :end_named_step(_, _, _) => true
   }
 
   claim if command is :record(controller, _, _) and fails denial {
@@ -87,7 +88,7 @@ fn precheck(cellar: Cellar, command: Command) fails Denial {
       fail :rejected(e)
     }
     :tick(_) => if cellar.batches.is_empty() { fail :nothing_to_time }
-    :load(_, _, _, _) | :remove(_) | :end_step(_, _) => {}
+    :load(_, _, _, _) | :remove(_) | :end_step(_, _) | :end_named_step(_, _, _) => {}
   }
 }
 
@@ -128,7 +129,14 @@ fn execute(edit cellar: Cellar, command: Command) -> Answer fails Denial {
   }
 
   claim if command is :end_step(name, at) {
-    succeeds == can_end_step(old cellar, name, at)
+    succeeds == can_end_step(old cellar, name, none, at)
+      and if succeeds {
+        result is :step_ended(ended) and was_moved_on(old cellar, cellar, name, at, ended)
+      }
+  }
+
+  claim if command is :end_named_step(name, step, at) {
+    succeeds == can_end_step(old cellar, name, step, at)
       and if succeeds {
         result is :step_ended(ended) and was_moved_on(old cellar, cellar, name, at, ended)
       }
@@ -152,9 +160,18 @@ fn execute(edit cellar: Cellar, command: Command) -> Answer fails Denial {
         and last_three_agree(after)
         and match command {
           :record(sender, _, _) => sender == controller
-          :end_step(name, _) => name == before.name
+          :end_step(name, _) | :end_named_step(name, _, _) => name == before.name
           else => false
         }
+    }
+  }
+
+  // A NEXT that names a step ends no other, wherever the batches have got to when it arrives.
+  claim if command is :end_named_step(_, named, _) {
+    every controller, before in (old cellar).batches {
+      cellar.batches.get(controller) is some(after)
+        and (identical(after, before)
+          or (steps_done(before), steps_done(after)) == (named - 1, named))
     }
   }
 
@@ -164,7 +181,7 @@ fn execute(edit cellar: Cellar, command: Command) -> Answer fails Denial {
     if cellar.batches.get(controller) is some(after) and after.ramp != before.ramp {
       succeeds and match command {
         :record(sender, _, _) => sender == controller
-        :end_step(name, _) => name == before.name
+        :end_step(name, _) | :end_named_step(name, _, _) => name == before.name
           and after.step_index == before.step_index + 1
           and after.target() == before.target()
         else => false
@@ -184,7 +201,10 @@ fn execute(edit cellar: Cellar, command: Command) -> Answer fails Denial {
       cellar.tick(at)
       :done
     }
-    :end_step(batch, at) => :step_ended(cellar.end_step(batch, at) catch e { fail :refused(e) })
+    :end_step(batch, at) =>
+      :step_ended(cellar.end_step(batch, none, at) catch e { fail :refused(e) })
+    :end_named_step(batch, step, at) =>
+      :step_ended(cellar.end_step(batch, step, at) catch e { fail :refused(e) })
   }
 }
 
@@ -232,8 +252,13 @@ pub fn remove(batch: Name) -> Name {
   controller
 }
 
-pub fn end_step(batch: Name, at: Uptime) -> StepEnd {
-  :step_ended(ended) = execute_for_brewer(:end_step(batch, at)) else wrong_result()
+pub fn end_step(batch: Name, step: StepNumber?, at: Uptime) -> StepEnd {
+  command: Command = match step {
+    none => :end_step(batch, at)
+    some(number) => :end_named_step(batch, number, at)
+  }
+
+  :step_ended(ended) = execute_for_brewer(command) else wrong_result()
   ended
 }
 

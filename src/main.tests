@@ -2,8 +2,8 @@
 import tasks
 import server/scenarios { checkpoint, day, move_clock, send_sigterm, start, wait, write_bytes }
 import ./scene {
-  Stop, ask, elapsed, load_pale, load_stuck, restart, saved_sequences, send, status, stop,
-  target_in, with_server,
+  Stop, ask, elapsed, load_finished_porter, load_pale, load_stuck, restart, saved_sequences, send,
+  status, stop, target_in, with_server,
 }
 import ./units
 
@@ -530,6 +530,73 @@ test "a NEXT and a reading that would each end the step only end one between the
       == if since.was_logged("by=brewer") { "OK" } else { "ERR waiting_for_readings" }
     expect since.log_lines().count(line => line.contains("from=")) == 1
     expect status("step") == "2/2" and status("state") == "waiting_for_readings"
+  })
+}
+
+test "a NEXT that names its step doesn't end the next one, however late it's sent again" {
+  with_server(() => {
+    steps = "primary,18,0s,1,below=1.015 diacetyl,18,0s,1,rest=3h crash,2,1d,1"
+    expect ask("LOAD wit fv5 0.001 18 {steps}") == "OK"
+    for i in 1..=3 { expect send("READING fv5 {i} 18 1.017") == "HOLD {i} 18" }
+
+    expect ask("NEXT wit 2") == "ERR wrong_step"
+    expect ask("NEXT wit 1") == "OK"
+    expect ask("NEXT wit 1") == "ERR wrong_step"
+    for i in 4..=6 {
+      wait(1s)
+      expect send("READING fv5 {i} 18 1.017") == "HOLD {i} 18"
+    }
+
+    before = ask("STATUS")
+    expect ask("NEXT wit 1") == "ERR wrong_step"
+    restart(each(Stop.all))
+    expect ask("NEXT wit 1") == "ERR wrong_step"
+    expect ask("STATUS") == before
+    expect before.contains(" step=2/3 name=diacetyl state=waiting_for_rest ")
+
+    expect ask("NEXT wit 2") == "OK"
+    refusals = [
+      ("wit 3", "waiting_for_time"),
+      ("wit", "waiting_for_time"),
+      ("wit 4", "wrong_step"),
+      ("wit 18446744073709551619", "wrong_step"),
+      ("wit 0", "bad_arguments"),
+      ("wit crash", "bad_arguments"),
+      ("wit 3 3", "bad_arguments"),
+      ("w.t 1", "bad_name"),
+      ("nobody 1", "no_such_batch"),
+    ]
+    for (arguments, reason) in refusals { expect ask("NEXT {arguments}") == "ERR {reason}" }
+
+    expect status("step") == "3/3"
+  })
+}
+
+test "a finished batch says so, whichever step NEXT names" {
+  with_server(() => {
+    load_finished_porter()
+    for step in 1..=3 { expect ask("NEXT porter {step}") == "ERR finished" }
+  })
+}
+
+test "a NEXT that races with readings only ever ends the step that it names" {
+  with_server(() => {
+    steps = "primary,18,0s,1,below=1.015 diacetyl,18,0s,1,rest=3h crash,2,1d,1"
+    expect ask("LOAD wit fv5 0.001 18 {steps}") == "OK"
+    for i in 1..=3 { expect send("READING fv5 {i} 18 1.017") == "HOLD {i} 18" }
+
+    (replies, _) = simulate(
+      only: [],
+      () => tasks.all(
+        () => tasks.map_index(3, i => {
+          wait([0s, 0s, 600ms][i])  // By the last, the next step has had three readings.
+          ask("NEXT wit 1", "brewer-{i}")
+        }),
+        () => for i in 4..=9 { expect send("READING fv5 {i} 18 1.017") == "HOLD {i} 18" },
+      ),
+    )
+    expect replies.sorted() == ["ERR wrong_step", "ERR wrong_step", "OK"]
+    expect status("name") == "diacetyl" and status("state") == "waiting_for_rest"
   })
 }
 

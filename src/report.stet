@@ -8,7 +8,7 @@ pub fn status_line(batch: Batch, controller: Name, now: Uptime) -> Text {
   step = batch.step()
   var fields: List<Text> = [
     "{batch.name} controller={controller}",
-    "step={batch.step_index + 1}/{batch.schedule.steps.size} name={step.name}",
+    "step={batch.step_number()}/{batch.schedule.steps.size} name={step.name}",
     "state={describe(batch.waiting_for(now))}",
     "elapsed={format_time(batch.elapsed(now))} minimum={format_time(step.minimum_time)}",
     "target={format_celsius(batch.target())} goal={format_celsius(step.target)}",

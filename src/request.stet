@@ -4,13 +4,14 @@ must not panic
 import time
 import ./schedule { Schedule, Step }
 import ./units {
-  MinimumTime, Name, RampRate, SpecificGravity, Tolerance, parse_gravity, parse_temperature,
+  MinimumTime, Name, RampRate, SpecificGravity, StepNumber, Tolerance, parse_gravity,
+  parse_temperature,
 }
 
 pub type Request =
   | load(batch: Name, controller: Name, schedule: Schedule)
   | remove(batch: Name)
-  | next(batch: Name)
+  | next(batch: Name, step: StepNumber?)
   | status
   | readings(batch: Name)
 
@@ -36,7 +37,11 @@ pub fn parse(line: [u8]) -> Request fails Mistake {
     ["LOAD", batch, controller, tolerance, start, _, ..] =>
       :load(parse_name(batch), parse_name(controller), parse_schedule(tolerance, start, words[5..]))
     ["REMOVE", batch] => :remove(parse_name(batch))
-    ["NEXT", batch] => :next(parse_name(batch))
+    ["NEXT", batch] => :next(parse_name(batch), none)
+    ["NEXT", batch, step] => {
+      number = parse_step_number(step) else fail :bad_arguments  // That comes ahead of bad_name.
+      :next(parse_name(batch), number)
+    }
     ["STATUS"] => :status
     ["READINGS", batch] => :readings(parse_name(batch))
     ["LOAD" | "REMOVE" | "NEXT" | "STATUS" | "READINGS", ..] => fail :bad_arguments
@@ -45,6 +50,13 @@ pub fn parse(line: [u8]) -> Request fails Mistake {
 }
 
 fn parse_name(word: Str) -> Name fails Mistake { Name.of(word) else fail :bad_name }
+
+fn parse_step_number(word: Str) -> StepNumber? {
+  if not word.bytes.all(c => c.is_digit()) { return none }
+
+  // A number that's too large for an Int is past every schedule's end, as the largest Int is.
+  StepNumber.of(word.to_int() else Int.max_value())
+}
 
 fn parse_schedule(tolerance: Str, start: Str, steps: [Str]) -> Schedule fails Mistake {
   require steps.size >= 1

@@ -27,7 +27,7 @@ test "the longest schedule that fits on a line keeps all of its steps" {
 expect parse("") fails :unknown_command
 expect parse([0xff]) fails :unknown_command
 expect parse("STATUS pale") fails :bad_arguments
-expect parse("NEXT pale") == :next("pale")
+expect parse("NEXT pale") == :next("pale", none)
 expect parse("LOAD pale fv1 0.001 18") fails :bad_arguments
 expect parse("LOAD pale! fv1 0.001 18 rest,19,1h,1") fails :bad_name
 expect parse("LOAD pale {"x".repeat(33)} 0.001 18 rest,19,1h,1") fails :bad_name
@@ -38,6 +38,15 @@ expect parse("LOAD pale fv1 0.001 18 rest,190,1h,1") fails :bad_temperature
 expect parse("LOAD pale fv1 0.001 18 rest,19,72,1") fails :bad_minimum_time
 expect parse("LOAD pale fv1 0.001 18 rest,19,-1h,1") fails :bad_minimum_time
 expect parse("LOAD pale fv1 0.001 18 rest,19,1h,0") fails :bad_ramp_rate
+
+test "NEXT's step is read exactly" (name: units.Name, step: StepNumber) {
+  expect parse("NEXT {name} {step}") == :next(name, step)
+}
+
+test "NEXT's step is a whole number from 1, and a bad one comes ahead of a bad name" {
+  step = each("0", "00", "-1", "+1", "1.0", "1/3", "1e1", "crash", "3 3")
+  expect parse("NEXT {each("wit", "w.t")} {step}") fails :bad_arguments
+}
 
 // ## Conditions
 

@@ -30,6 +30,11 @@ pub fn load_stuck(batch: Str, controller: Str) {
   }
 }
 
+pub fn load_finished_porter() {
+  expect ask("LOAD porter fv4 0.001 18 primary,18,0s,1 crash,18,0s,1,steady=0s") == "OK"
+  for i in 1..=6 { expect send("READING fv4 {i} 18 1.017") == "HOLD {i} 18" }
+}
+
 // Returns a field from the first batch's status.
 pub fn status(field: Str) -> Text {
   reply = ask("STATUS")

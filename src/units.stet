@@ -18,6 +18,7 @@ pub type Gravity = SpecificGravity where 0.8 <= it <= 1.5
 pub type Tolerance = SpecificGravity where 0 <= it <= 0.7
 
 pub type Sequence = Int where it >= 0
+pub type StepNumber = Int where it >= 1  // As STATUS shows it.
 pub type MinimumTime = Duration where it >= 0s
 
 // A time by the run clock, which counts only while the server is running.
