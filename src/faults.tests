@@ -4,10 +4,12 @@ import tasks
 import test_peers
 import time
 import server/scenarios {
-  checkpoint, day, kill, power_loss, send_sigterm, set_disk_fault, start, start_build, wait,
+  checkpoint, day, kill, power_loss, send_sigterm, set_disk_fault, start, start_build,
+  udp_connect_to, wait, write_bytes,
 }
 import ./scene {
-  ask, elapsed, load_pale, load_stuck, saved_sequences, send, status, target_in, with_server,
+  ask, elapsed, load_pale, load_stuck, restart, saved_sequences, send, status, target_in,
+  with_server,
 }
 import ./units { Celsius }
 
@@ -283,5 +285,33 @@ test "controllers on a bad network get through their schedules, and are never ra
     }
 
     expect ask("STATUS").count("state=finished") == tanks
+  })
+}
+
+// ## The log
+
+fn changes_logged(since: scenarios.Checkpoint, batch: Str) -> Int {
+  since.log_lines().count(line => line.contains(" from=") and line.contains(" batch=\"{batch}\" "))
+}
+
+test "the steps that a burst of readings ends are logged, though SIGTERM follows at once" {
+  with_server(() => {
+    for n in 1..=59 {
+      expect ask("LOAD b{n} g{n} 0.001 18 p,18,0s,1 q,18,1d,1") == "OK"
+    }
+
+    since = checkpoint()
+    set_disk_fault(:slow(20ms))  // A scene's disk takes no time otherwise.
+    udp_connect_to("burst", 8091)
+    for n in 1..=59 {
+      for i in 1..=3 { _ = write_bytes("burst", "READING g{n} {i} 18 1.01", 0s) }
+    }
+
+    restart(:sigterm)
+    lines = ask("STATUS").lines()[1..]
+    expect lines.any(line => line.contains(" name=q "))
+    for line in lines {
+      expect changes_logged(since, line.cut(' ').0) == line.count(" name=q ")
+    }
   })
 }
