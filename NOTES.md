@@ -17,6 +17,7 @@ None.
 11. One `NEXT` ends one step at most, and only of the batch that I named. One that's refused changes nothing.
 12. A `NEXT` that got `OK` still stands after a restart or a power cut.
 13. A `NEXT` that names a step never ends any other step, however often or late it arrives.
+14. While the disk works, every step change and finish is logged once, even as the server is stopping.
 
 ## Other rules
 **Steps**
@@ -26,7 +27,7 @@ None.
 - A step doesn't wait for its target to reach the goal, so without `rest` it can end before the beer gets there. The next ramp starts from wherever the target has got to.
 - The last step ends by the same rule as the others. The batch is then `finished`, and goes on taking readings and holding that step's target until it's removed.
 - A step's time starts when the batch is loaded or moves on, even if its controller is silent.
-- Time doesn't count while the server is down.
+- Time doesn't count while the server is down. A shutdown waits for the changes that are being saved, so a slow disk delays it.
 - The clock is saved at each accepted reading, at each `LOAD` or `NEXT` that gets `OK`, and every ten seconds, and reports show the saved time. So while the disk works, a report is up to ten seconds behind, and a restart adds up to that much to a step.
 
 **Targets**

@@ -5,7 +5,9 @@ A server that takes each batch of beer through its temperature schedule. Each fe
     stet build
     tmp/main --listen 127.0.0.1:7700 --brewer-port 7701 --data data
 
-`--listen` is the controllers' UDP address. Give it your brewery network's address for real controllers, and keep it off the Internet, since there's no sign-in. The brewer's TCP port is open to this machine only. Step changes and rejected readings are logged to standard error.
+`--listen` is the controllers' UDP address. Give it your brewery network's address for real controllers, and keep it off the Internet, since there's no sign-in. The brewer's TCP port is open to this machine only.
+
+Rejected readings are logged to standard error. So is every step change and finish, once, even as the server is stopping. A kill, a power cut or a failing disk may lose that line though the step has changed, and so may a pipe that nothing reads.
 
 Then, in bash, load a schedule, play a controller, and ask where things stand:
 
@@ -151,6 +153,7 @@ No input crashes the code that parses a request or a datagram, runs a command, l
 ## What's only tested
 - That steps, conditions, elapsed, steady and rested times, targets and readings are the same after a shutdown, a kill, a power cut or an upgrade, and that nothing answered is lost when the disk fails. That's tested on a simulated machine. The built server is also killed and shut down with a full batch in it, and has to give the same `STATUS`, times included, and the same readings.
 - That a `NEXT` that got `OK` stands after a shutdown, a kill or a power cut.
+- That each step change and finish is logged once, whenever SIGTERM comes.
 - That a data folder from before steps had conditions, or from before `NEXT`, opens, and its batches carry on.
 - That a condition on one step doesn't make a later step end sooner.
 - That the clock counts running time, carries on from its saved time, and ignores outages and changes of date.

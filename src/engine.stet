@@ -235,8 +235,14 @@ pub proof fn command_reads_back(command: Command) {
 
 // ## Calls from other tasks
 
+// A command is run and saved even if its caller is canceled, as at a shutdown. So the caller stays
+// for the answer, which it has to log. The engine gives up by itself on a disk that's failing.
+fn execute_to_the_end(command: Command) -> Answer {
+  tasks.uncanceled(forever, () => state_machine.execute(Engine, command))
+}
+
 fn execute_for_brewer(command: Command) -> Answer {
-  state_machine.execute(Engine, command) catch Denial(denial) {
+  execute_to_the_end(command) catch Denial(denial) {
     :refused(refusal) = denial else panic("the brewer is only denied by a refusal")
     fail refusal
   }
@@ -263,7 +269,7 @@ pub fn end_step(batch: Name, step: StepNumber?, at: Uptime) -> StepEnd {
 }
 
 pub fn record(controller: Name, reading: Reading, at: Uptime) -> Receipt {
-  answer = state_machine.execute(Engine, :record(controller, reading, at)) catch Denial(denial) {
+  answer = execute_to_the_end(:record(controller, reading, at)) catch Denial(denial) {
     :rejected(rejection) = denial else panic("a reading is only denied by a rejection")
     fail rejection
   }
