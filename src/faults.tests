@@ -8,8 +8,8 @@ import server/scenarios {
   udp_connect_to, wait, write_bytes,
 }
 import ./scene {
-  ask, elapsed, load_pale, load_stuck, restart, saved_sequences, send, status, target_in,
-  with_server,
+  ask, elapsed, load_finished_porter, load_pale, load_stuck, restart, saved_sequences, send, status,
+  target_in, with_server,
 }
 import ./units { Celsius }
 
@@ -110,6 +110,34 @@ test "with a full disk, a reading has to be sent again, and reports go on" {
     wait(1m)
     expect send("READING fv1 1 18 1.05") == "HOLD 1 18"
     expect elapsed() >= 2m
+  })
+}
+
+// ## When readings aren't being saved
+
+fn status_lines() -> List<Text> {
+  lines = ask("STATUS").lines()
+  expect lines[0] == "OK {lines.size - 1}"
+  lines[1..].map(line => "{line}")
+}
+
+test "with a full disk, every line of STATUS says so, until a reading is saved" {
+  with_server(() => {
+    load_finished_porter()
+    for i, batch in ["pale", "stout", "lager"] { load_stuck(batch, "fv{i + 1}") }
+
+    load_stuck("wit", "fv5")
+    before = status_lines()
+    set_disk_fault(:full)
+    expect send("READING fv5 7 18 1.017") == "RETRY 7"
+    expect status_lines() == before.map(line => "{line} saving=failed")
+    expect status_lines()[0].ends_with(" steady=0s/0s saving=failed")
+
+    set_disk_fault(:ok)
+    wait(1m)
+    expect ask("STATUS").count(" saving=failed") == 5
+    expect send("READING fv5 8 18 1.017") == "HOLD 8 18"
+    expect not ask("STATUS").contains("saving")
   })
 }
 
