@@ -115,6 +115,12 @@ test "with a full disk, a reading has to be sent again, and reports go on" {
 
 // ## When readings aren't being saved
 
+// A failing disk can hold a reply up for longer than `send` waits.
+fn send_and_wait(datagram: Str) -> Text {
+  udp_connect_to("controller", 8091)
+  write_bytes("controller", datagram, 1m).bytes().utf8_lossy().trim_end()
+}
+
 fn status_lines() -> List<Text> {
   lines = ask("STATUS").lines()
   expect lines[0] == "OK {lines.size - 1}"
@@ -138,6 +144,54 @@ test "with a full disk, every line of STATUS says so, until a reading is saved" 
     expect ask("STATUS").count(" saving=failed") == 5
     expect send("READING fv5 8 18 1.017") == "HOLD 8 18"
     expect not ask("STATUS").contains("saving")
+  })
+}
+
+type Event = fill_disk | break_disk | mend_disk | new_reading | old_reading | stray_reading | pause
+
+test "STATUS says that saving has failed exactly from a RETRY until a HOLD or a restart" (
+  events: [Event; 10],
+) {
+  with_server(() => {
+    load_stuck("pale", "fv1")
+    load_stuck("stout", "fv2")
+    var has_failed = false
+    for i, event in events {
+      var reply = ""
+      match event {
+        :fill_disk => set_disk_fault(:full, optional: true)
+        :break_disk => set_disk_fault(:error, optional: true)
+        :mend_disk => set_disk_fault(:ok)
+        :new_reading => reply = send_and_wait("READING fv1 {4 + i} 18 1.017")
+        :old_reading => reply = send_and_wait("READING fv2 1 18 1.017")
+        :stray_reading => reply = send_and_wait("READING fv3 1 18 1.017")
+        :pause => wait(15s)
+      }
+
+      if reply.starts_with("RETRY ") { has_failed = true }
+      if reply.starts_with("HOLD ") { has_failed = false }
+      report = write_bytes("patient-brewer", "STATUS\n", 1m).bytes().utf8_lossy()
+      expect report.count(" saving=failed\n") == if has_failed { 2 } else { 0 }
+    }
+
+    set_disk_fault(:ok)
+    restart(:sigterm)
+    expect not status_lines().any(line => line.contains("saving"))
+  })
+}
+
+test "while saving fails, STATUS shows all that's known to be saved, and no more" {
+  with_server(() => {
+    load_stuck("gone", "fv2")
+    load_stuck("pale", "fv1")
+    expect ask("REMOVE gone") == "OK"
+    for i in 4..=5 { expect send("READING fv1 {i} 18 1.015") == "HOLD {i} 18" }
+
+    set_disk_fault(each(:full, :error))
+    expect send_and_wait("READING fv1 6 18 1.015") == "RETRY 6"  // It would end the step.
+    wait(30s)
+    saved = "OK 1\npale controller=fv1 step=1/2 name=primary state=waiting_for_gravity elapsed=0s minimum=0s target=18 goal=18 readings=5 temperature=18 gravity=1.0150 silent=0s below=1.0150"
+    expect ask("STATUS") == "{saved} saving=failed"
   })
 }
 
