@@ -18,6 +18,7 @@ None.
 12. A `NEXT` that got `OK` still stands after a restart or a power cut.
 13. A `NEXT` that names a step never ends any other step, however often or late it arrives.
 14. While the disk works, every step change and finish is logged once, even as the server is stopping.
+15. While readings are being answered `RETRY`, `STATUS` tells me so.
 
 ## Other rules
 **Steps**
@@ -49,6 +50,7 @@ None.
 - `NEXT` goes by the clock when it arrives. So it can work while `STATUS`, which is up to ten seconds behind, still says `waiting_for_time`.
 - The step in `NEXT` is written in digits alone, so `+1` gets `bad_arguments`. A number past the last step gets `wrong_step`, however large it is.
 - `NEXT` goes by a batch's name and its step's number. So once a batch is removed and its name is loaded again, a late `NEXT` is for the new batch.
+- Until some reading gets `RETRY`, a failing disk can make `STATUS` get `ERR try_later`. `READINGS` can get that afterward too.
 - A controller has one batch at a time, and no two batches have the same name. A schedule can't be edited, so remove the batch and load it again.
 - A `LOAD` gets the error of its leftmost bad step. Within a step, `bad_step` comes first, and then the leftmost bad value, be it a condition's or not.
 - The brewer may have 16 connections. One is closed after ten idle minutes, or after a line that isn't a command.

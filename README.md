@@ -54,6 +54,11 @@ A request is a line of up to 4,096 bytes. The reply is `OK`, or `OK n` and then 
 
 The server holds 64 batches, each with its latest 100,000 readings. When all are that full, it needs about 1 GB of memory. NOTES.md has the finer rules.
 
+### When readings aren't being saved
+From when any reading gets `RETRY`, until one gets `HOLD` or the server restarts, every line of `STATUS` ends with one more field, `saving=failed`. Your schedules may have stopped, so look in the log for the cause, such as a full disk or too little memory.
+
+The lines then show what was last known to be saved. **Their times may be out of date, and a restart loses the time that wasn't saved.** A change that got `RETRY` or `ERR outcome_unknown` may not show, and yet take effect once the disk works.
+
 ### Conditions
 With frequent readings, the last three nearly always agree. To make a step wait for the beer, give it up to three conditions after its ramp rate, in any order:
 
@@ -134,6 +139,7 @@ The proofs assume that memory doesn't run out. When it or the disk is short, a c
 ### Replies
 Each of these rules is proved only in part.
 - A controller gets `HOLD` only for an accepted reading, and `HOLD` and `STALE` carry the target in force. It's proved that the right reply and numbers are chosen, given the command's result.
+- `STATUS` says `saving=failed` from a `RETRY` until a `HOLD`. It's proved that each of those replies is noted for `STATUS`, and that no other reply to a well-formed reading is.
 - `NEXT` gets `OK` only if its step was ended. It's proved that `NEXT` asks once, for the batch and step that it names, that it fails if that fails, and that the brewer's other requests never ask.
 - No datagram loads or removes a batch, or acts as `NEXT`. It's proved that the code for datagrams never calls the brewer's three functions for those jobs.
 
@@ -159,6 +165,7 @@ No input crashes the code that parses a request or a datagram, runs a command, l
 - That the clock counts running time, carries on from its saved time, and ignores outages and changes of date.
 - That requests are parsed correctly and become the right command, which reason a refused `LOAD` or `NEXT` gives, that a command's result is passed on as it is, how a target is written out, that the right reply is sent, and what the logs say.
 - What `STATUS` and `READINGS` say. Whole `STATUS` lines are compared with a plain model after every command, on schedules of up to twelve steps.
+- That `STATUS` is answered, with `saving=failed`, while the disk is full or its syncs fail.
 - The limits on the brewer's connections.
 - Several `NEXT`s at once, and one at the same time as a reading.
 - Several controllers on a network that loses, repeats and delays packets, and a flood of stray ones.

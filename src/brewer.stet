@@ -8,6 +8,7 @@ import ./engine
 import ./report
 import ./request { Mistake, Request }
 import ./run_clock { RunClock }
+import ./status
 
 const max_line_size = 4_096
 
@@ -61,7 +62,7 @@ fn respond(request: Request, clock: RunClock) -> Text {
       report.log_progress(batch, ended.controller, ended.progress, by: "brewer")
       "OK\n"
     }
-    :status => listing(engine.status(), line => line)
+    :status => listing(status.lines(), line => line)
     :readings(batch) => listing(engine.readings(batch), entry => report.reading_line(entry))
   }
 }

@@ -9,6 +9,7 @@ import ./engine
 import ./packet
 import ./report
 import ./run_clock { RunClock }
+import ./status { Saving }
 import ./units { Name, format_celsius }
 
 // Any more wait in the socket's buffer, and are dropped when that's full.
@@ -73,6 +74,10 @@ fn answer_reading(controller: Name, reading: Reading, clock: RunClock) -> Text {
     }
   }
 
+  // STATUS is told of each RETRY and each HOLD, and of nothing else.
+  claim Saving.note_retry.calls.size == if result.starts_with("RETRY") { 1 } else { 0 }
+  claim Saving.note_hold.calls.size == if result.starts_with("HOLD") { 1 } else { 0 }
+
   sequence = reading.sequence
   receipt = engine.record(controller, reading, clock.now()) catch e {
     return match e {
@@ -89,11 +94,13 @@ fn answer_reading(controller: Name, reading: Reading, clock: RunClock) -> Text {
           ("controller", "{controller}"),
           ("reason", "{failure}"),
         ])
+        Saving.note_retry()
         "RETRY {sequence}"
       }
     }
   }
 
+  Saving.note_hold()
   report.log_progress(receipt.batch, controller, receipt.progress)
   "HOLD {sequence} {format_celsius(receipt.target)}"
 }

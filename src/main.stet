@@ -13,6 +13,7 @@ import ./brewer
 import ./controllers
 import ./engine { Engine }
 import ./run_clock { RunClock }
+import ./status { Board, Saving }
 
 data Options is cli.Cli {
   listen: net.Address,    // the UDP address where controllers send their readings
@@ -45,7 +46,10 @@ fn serve(options: Options, clock: RunClock) {
 fn main() {
   system.private_file_modes()
   options = cli.read<Options>("ferment")
-  with Engine = state_machine.new() {
-    engine.run(options.data.path(), clock => serve(options, clock))
+  with Engine = state_machine.new(), Saving = Board() {
+    engine.run(
+      options.data.path(),
+      clock => tasks.cancel_when(() => serve(options, clock), status.follow_changes),
+    )
   }
 }
