@@ -1,0 +1,63 @@
+#!/usr/bin/env python3
+"""Gives the server too little memory, and fills it until it refuses readings.
+
+However little it has, it has to go on answering, and a shutdown has to save all that it accepted in
+a snapshot, which is what another build needs. MEMORY lists the limits to try.
+"""
+import concurrent.futures
+import os
+
+from built import KEPT, SENT, ask, controller, fill, log, running, without_times
+
+
+def fill_until_refused():
+    """Returns the numbers of the readings that each batch should have."""
+    kept = {}
+    for n in range(64):
+        if (reply := ask(f"LOAD ale-{n} fv{n} 0.001 18 p,18,1d,1")) != ["OK"]:
+            assert reply == ["ERR try_later"]
+            break
+        held, was_refused = fill(f"fv{n}")
+        kept[f"ale-{n}"] = held[-KEPT:]
+        if was_refused:
+            break
+    return kept
+
+
+def check_next_reading(kept):
+    """The burst's own memory has been freed, so there may be room for one more."""
+    n = len(kept) - 1
+    with controller() as udp:
+        udp.send(f"READING fv{n} {SENT} 18.0625 1.05".encode())
+        reply = udp.recv(256).decode()
+    if reply == f"HOLD {SENT} 18\n":
+        kept[f"ale-{n}"] = (kept[f"ale-{n}"] + [SENT])[-KEPT:]
+    else:
+        assert reply == f"RETRY {SENT}\n"
+    marked = sum(line.endswith(" saving=failed") for line in ask("STATUS"))
+    assert marked == (len(kept) if reply.startswith("RETRY") else 0)
+
+
+def ask_for_readings(count):
+    """It's turned away if there's no memory for the reply, but never cut off."""
+    reply = ask("READINGS ale-0")
+    assert reply == ["ERR try_later"] or (reply[0], len(reply)) == (f"OK {count}", count + 1), reply[0]
+
+
+for memory in os.environ.get("MEMORY", "24M 48M").split():
+    with running(memory, STET_MEMORY=memory):
+        kept = fill_until_refused()
+        with concurrent.futures.ThreadPoolExecutor(8) as pool:
+            list(pool.map(ask_for_readings, [len(kept["ale-0"])] * 8))
+        check_next_reading(kept)
+        status = [line.removesuffix(" saving=failed") for line in ask("STATUS")]
+    assert "snapshot" not in log(), log()[-2000:]
+
+    with running(memory, STET_MEMORY=memory):
+        assert without_times(ask("STATUS")) == without_times(status)
+    assert "snapshot" not in log(), log()[-2000:]
+
+    with running(memory):
+        for batch, sequences in kept.items():
+            assert [int(line.split()[0]) for line in ask(f"READINGS {batch}")[1:]] == sequences
+    print(f"{memory} held {sum(map(len, kept.values()))} readings")
