@@ -251,3 +251,21 @@ fn Batch.advance(edit self, now: Uptime) -> Progress {
   @ramp = Ramp(@target(), now)  // The old step's time isn't spent at the new one's rate.
   :advanced(from, @step().name)
 }
+
+// ## Snapshots
+
+pub fn Batch.readings_between(self, start: Size, end: Size) -> List<Entry> {
+  require start <= end <= @readings.size
+
+  List.filled_by(end - start, i => @readings[start + i])
+}
+
+pub fn Batch.without_oldest(self, count: Size) -> Batch {
+  require count == 0 or count <= @readings.size - readings_to_compare
+
+  Batch { ..self, readings: Deque.of(@readings_between(count, @readings.size)) }
+}
+
+pub fn Batch.put_back(edit self, older: [Entry]) {
+  for entry in reverse older { @readings.push_front(entry) }
+}

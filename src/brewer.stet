@@ -12,6 +12,9 @@ import ./status
 
 const max_line_size = 4_096
 
+// The bytes that it takes to copy a reading and write it out.
+const memory_per_reading = 160
+
 pub const options: listener.Options = listener.Options {
   idle_timeout: 10m,
   shutdown_timeout: 4s,
@@ -22,11 +25,12 @@ pub fn handle_connection(edit connection: listener.Connection, clock: RunClock) 
   loop {
     connection.mark_idle()
     line = connection.read_line(max_line_size)
-    reply = respond(request.parse(line), clock) catch e {
+    reply = respond(edit connection, request.parse(line), clock) catch e {
       match e {
         // The client may be speaking another protocol, so its later lines mustn't run as commands.
         Mistake(:unknown_command) => return connection.send("ERR unknown_command\n")
         Mistake(mistake) => "ERR {mistake.name}\n"
+        listener.EndReason(reason) => fail reason
         Refusal(refusal) => "ERR {refusal.name}\n"
         error.Error(failure) => {
           logging.error("a request failed", [("reason", "{failure}")])
@@ -39,7 +43,7 @@ pub fn handle_connection(edit connection: listener.Connection, clock: RunClock) 
   }
 }
 
-fn respond(request: Request, clock: RunClock) -> Text {
+fn respond(edit connection: listener.Connection, request: Request, clock: RunClock) -> Text {
   // Only NEXT asks the engine to end a step. It asks once, for the batch and step that it names,
   // and is only answered here if the engine did so.
   claim engine.end_step.calls.size == if request is :next(_, _) { 1 } else { 0 }
@@ -63,7 +67,11 @@ fn respond(request: Request, clock: RunClock) -> Text {
       "OK\n"
     }
     :status => listing(status.lines(), line => line)
-    :readings(batch) => listing(engine.readings(batch), entry => report.reading_line(entry))
+    :readings(batch) => {
+      // The engine's copy counts against the whole server, which stalls if a few of them fill it.
+      connection.reserve_memory(engine.reading_count(batch) * memory_per_reading)
+      listing(engine.readings(batch), entry => report.reading_line(entry))
+    }
   }
 }
 

@@ -39,11 +39,11 @@ pub type Cellar {
     every controller, _ in old @batches { @batches.has(controller) }
   }
 
-  // Only a reading changes a controller's last number.
-  claim every method except [record] { identical(@last_accepted, old @last_accepted) }
+  // Once a snapshot is restored, only a reading changes a controller's last number.
+  claim every method except [record, restore] { identical(@last_accepted, old @last_accepted) }
 
-  // Only a reading, or the brewer's ending of its step, changes a batch.
-  claim every method except [record, end_step] {
+  // And only a reading, or the brewer's ending of its step, changes a batch.
+  claim every method except [record, end_step, restore] {
     every controller, before in old @batches {
       if @batches.get(controller) is some(after) { identical(after, before) }
     }
@@ -187,6 +187,10 @@ pub fn Cellar.controller_of(self, name: Name) -> Name? {
   none
 }
 
+pub fn Cellar.reading_count(self, name: Name) -> Size? {
+  @batches[try @controller_of(name)].readings.size
+}
+
 pub fn Cellar.readings(self, name: Name) -> Deque<Entry>? {
   @batches[try @controller_of(name)].readings
 }
@@ -272,4 +276,37 @@ pub fn Cellar.record(edit self, controller: Name, reading: Reading, at: Uptime) 
   edit batch = @batches[controller]
   progress = batch.accept(reading, @now)
   Receipt { batch: batch.name, target: batch.target(), progress }
+}
+
+// ## Snapshots
+
+// A part of a Cellar. A batch's row has only its latest readings, and the others follow it.
+pub type Row =
+  | now(Uptime)
+  | last_accepted(controller: Name, sequence: Sequence)
+  | batch(controller: Name, batch: Batch)
+  | older_readings(controller: Name, entries: List<Entry>)
+
+pub Row is Bytes
+
+// Returns false if the row doesn't fit those before it.
+pub fn Cellar.restore(edit self, row: Row) -> Bool {
+  match row {
+    :now(now) => @tick(now)
+    :last_accepted(controller, sequence) => {
+      if @last_accepted.has(controller) { return false }
+      @last_accepted[controller] = sequence
+    }
+    :batch(controller, batch) => {
+      if @batches.has(controller) or @controller_of(batch.name) is not none { return false }
+      if batch.ramp.since > @now { return false }
+      @batches[controller] = batch
+    }
+    :older_readings(controller, entries) => {
+      edit batch = @batches.get(controller) else return false
+      batch.put_back(entries)
+    }
+  }
+
+  true
 }

@@ -12,6 +12,7 @@ import ./cellar {
 import ./report
 import ./run_clock { RunClock }
 import ./schedule { Schedule }
+import ./snapshot { State }
 import ./units { Name, StepNumber, Uptime }
 
 // How often the run clock is saved between readings. That's the most that a restart sets it back.
@@ -30,25 +31,37 @@ pub Command is Bytes
 
 pub type Answer = done | removed(controller: Name) | recorded(Receipt) | step_ended(StepEnd)
 pub type Denial = refused(Refusal) | rejected(Rejection) | nothing_to_time
-pub type Query = now | status | readings(batch: Name) | batch_on(controller: Name)
-pub type Found = now(Uptime) | status(List<Text>) | readings(Deque<Entry>?) | batch_on(Name?)
 
-pub shared port Engine = state_machine.Machine<Cellar, Command, Query, Answer, Denial, Found>
+pub type Query =
+  | now
+  | status
+  | reading_count(batch: Name)
+  | readings(batch: Name)
+  | batch_on(controller: Name)
+
+pub type Found =
+  | now(Uptime)
+  | status(List<Text>)
+  | reading_count(Size?)
+  | readings(Deque<Entry>?)
+  | batch_on(Name?)
+
+pub shared port Engine = state_machine.Machine<State, Command, Query, Answer, Denial, Found>
 
 // Loads what's saved in `folder`, and takes commands for as long as `serve` runs.
 pub fn run(folder: Path, serve: concurrent fn(RunClock) fails error.Error) {
   state_machine.run(
     Engine,
     folder,
-    Cellar.new,
+    State.new,
     config: state_machine.Config<Command> { may_grow },
-    execute: (cellar, command) => execute(edit cellar, command),
-    look_up: (cellar, query) => look_up(cellar, query),
+    execute: (state, command) => execute(edit state.cellar, command),
+    look_up: (state, query) => look_up(state.cellar, query),
     serve: () => {
       clock = run_clock.resume(saved_time())
       tasks.cancel_when(() => serve(clock), () => keep_time(clock))
     },
-    precheck: (cellar, command) => precheck(cellar, command),
+    precheck: (state, command) => precheck(state.cellar, command),
   )
 }
 
@@ -216,6 +229,7 @@ fn look_up(cellar: Cellar, query: Query) -> Found {
     :status => :status(
       cellar.batches.map((controller, batch) => report.status_line(batch, controller, cellar.now))
     )
+    :reading_count(batch) => :reading_count(cellar.reading_count(batch))
     :readings(batch) => :readings(cellar.readings(batch))
     :batch_on(controller) => :batch_on(cellar.batches.get(controller)?.name)
   }
@@ -287,6 +301,11 @@ fn saved_time() -> Uptime {
 pub fn status() -> List<Text> {
   :status(lines) = state_machine.look_up(Engine, :status) else wrong_result()
   lines
+}
+
+pub fn reading_count(batch: Name) -> Size {
+  :reading_count(found) = state_machine.look_up(Engine, :reading_count(batch)) else wrong_result()
+  found else fail Refusal.no_such_batch
 }
 
 pub fn readings(batch: Name) -> List<Entry> {

@@ -1,5 +1,5 @@
 #!/usr/bin/env python3
-"""Starts the built server on folders from before steps had conditions, and from before NEXT."""
+"""Starts the built server on folders that earlier builds wrote. They all saved snapshots whole."""
 import base64
 import contextlib
 import os
@@ -56,6 +56,26 @@ STUCK_STATUS = [
 ]
 STUCK_READINGS = ["OK 3"] + [f"{n} age={n}s temperature=18 gravity=1.0170" for n in range(1, 4)]
 
+# The server whose NEXT couldn't name a step left no snapshot of these commands:
+#   LOAD wit fv5 0.001 18 primary,18,0s,1,below=1.015 diacetyl,18,0s,1,rest=3h
+#   three readings, NEXT wit, and one more reading
+LOGGED_FILES = {
+    "state_machine.0": base64.b64decode(
+        "CjIxODQyMTM0OTYgMSAKCjMxOTE1MTgxMjUgMTUgU4O/VEayD91gAGAKCjEzMDc3MTUyODUgNDIgVGJ1aWxk7kyo"
+        "ovcAYjEKCjY4OTM3ODQ3MSA0MiBDxO6/Q3dpdENmdjWDOl70YQGd+0oaIL8CogffMMgyoVLYXCi698Eq10dwcmlt"
+        "YXJ5ABmmJ+AaIL8CGRAn4EhkaWFjZXR5bADg4BogvwIZECccAOy6gwIZ+7sICgo1MjY0NjYzOTEgMTc4IEPD/AFD"
+        "ZnY1g0wtx0Ar0xm6JxogvwIBGcv7SgoKODQyMDYwNzk0IDIyMSBDw/wBQ2Z2NYNMLcdAK9MZuicaIL8CAhlmCwoK"
+        "MTgzODYyNDAwNyAyNjMgQ8P8AUNmdjWDTC3HQCvTGbonGiC/AgMZ3QsKCjM1OTkxODUyODcgMzA2IEPCa5RDd2l0"
+        "Ga8MCgozOTEyMjM5MDA3IDMzNCBDw/wBQ2Z2NYNMLcdAK9MZuicaIL8CBBlcDQo="
+    ).ljust(69_632, b"\0"),
+    "state_machine.1": OLD_FILES["state_machine.0"],
+}
+LOGGED_STATUS = [
+    "OK 1",
+    "wit controller=fv5 step=2/2 name=diacetyl state=waiting_for_readings elapsed=0s minimum=0s"
+    " target=18 goal=18 readings=4 temperature=18 gravity=1.0170 silent=0s rest=0s/3h0m0s",
+]
+
 
 def ask(line):
     with socket.create_connection(("127.0.0.1", PORT + 1), timeout=30) as brewer:
@@ -72,14 +92,16 @@ def send(datagram):
 
 
 @contextlib.contextmanager
-def server_on(folder, files):
-    os.mkdir(folder, 0o700)
+def server_on(folder, files, **settings):
+    os.makedirs(folder, 0o700, exist_ok=True)
     for name, contents in files.items():
         with open(f"{folder}/{name}", "wb") as file:
             file.write(contents)
 
     flags = ["--listen", f"127.0.0.1:{PORT}", "--brewer-port", str(PORT + 1), "--data", folder]
-    server = subprocess.Popen([os.environ["PROGRAM"], *flags], stdout=subprocess.PIPE)
+    server = subprocess.Popen(
+        [os.environ["PROGRAM"], *flags], stdout=subprocess.PIPE, env=os.environ | settings
+    )
     try:
         assert server.stdout.readline() == b"ready\n"
         yield
@@ -104,3 +126,9 @@ with server_on("stuck", STUCK_FILES):
     assert " step=2/2 name=crash " in ask("STATUS")[1]
     assert ask("READINGS porter") == STUCK_READINGS
     assert send("READING fv4 3 18 1.017") == "STALE 3 18.0078 3"
+
+# The setting is only needed once.
+with server_on("logged", LOGGED_FILES, DATA_NEW_RULES="1"):
+    assert ask("STATUS") == LOGGED_STATUS
+with server_on("logged", {}):
+    assert ask("STATUS") == LOGGED_STATUS
