@@ -145,7 +145,7 @@ Each of these rules is proved only in part.
 
 ### Restarts
 A restart reads a *snapshot* of all the batches, and runs the commands that were saved after it. **The restart as a whole is only tested.** These parts are proved:
-- A snapshot's bytes read back with every step, condition, time, target, reading and last number as they were. Getting those bytes to the disk and back is only tested.
+- A snapshot is saved as rows. Each row's bytes read back as they were written, and the rows put back every step, condition, time, target, reading and last number as it was. Getting those bytes to the disk and back is only tested.
 - A saved command reads back as the same command, with its time, and has the same result when it's run again.
 - Stet's server/state_machine has its own proof that a command is saved before it's answered, and is run again at a restart.
 

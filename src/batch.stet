@@ -254,18 +254,37 @@ fn Batch.advance(edit self, now: Uptime) -> Progress {
 
 // ## Snapshots
 
+pub spec fn same_apart_from_readings(a: Batch, b: Batch) -> Bool {
+  a.name == b.name
+    and a.schedule == b.schedule
+    and a.loaded_at == b.loaded_at
+    and a.step_index == b.step_index
+    and a.is_finished == b.is_finished
+    and a.step_began_at == b.step_began_at
+    and a.step_gravities == b.step_gravities
+    and a.steady == b.steady
+    and a.rest == b.rest
+    and a.ramp == b.ramp
+}
+
 pub fn Batch.readings_between(self, start: Size, end: Size) -> List<Entry> {
   require start <= end <= @readings.size
+  claim result == @readings.items()[start..end]
 
   List.filled_by(end - start, i => @readings[start + i])
 }
 
 pub fn Batch.without_oldest(self, count: Size) -> Batch {
   require count == 0 or count <= @readings.size - readings_to_compare
+  claim same_apart_from_readings(result, self)
+    and result.readings.items() == @readings.items()[count..]
 
   Batch { ..self, readings: Deque.of(@readings_between(count, @readings.size)) }
 }
 
 pub fn Batch.put_back(edit self, older: [Entry]) {
+  claim same_apart_from_readings(self, old self)
+    and @readings.items() == older + (old @readings).items()
+
   for entry in reverse older { @readings.push_front(entry) }
 }

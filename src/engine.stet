@@ -116,6 +116,7 @@ spec fn is_no_further_back(before: Batch, then: Uptime, after: Batch, now: Uptim
 
 fn execute(edit cellar: Cellar, command: Command) -> Answer fails Denial {
   claim never panics
+  claim never uses Cellar.restore
   claim if fails { identical(cellar, old cellar) }
 
   // Each command is carried out if it's allowed, with its own arguments and time.
@@ -238,8 +239,10 @@ fn look_up(cellar: Cellar, query: Query) -> Found {
 // ## Restarts
 // A restart reads the last snapshot, and gives the commands since then to `execute`, which uses no
 // port. So it arrives at the same Cellar, as long as both read back as they were written.
+// snapshot.stet proves that of its rows.
 
-pub proof fn snapshot_reads_back(cellar: Cellar) {
+// This is how earlier builds saved it.
+pub proof fn whole_snapshot_reads_back(cellar: Cellar) {
   claim bytes.is_copy(bytes.try_decode<Cellar>(bytes.encode(cellar)), cellar)
 }
 

@@ -1,8 +1,8 @@
 // Saves the Cellar as small rows, so that a snapshot needs little memory beyond the Cellar's own.
 import bytes
 import server/state_machine
-import ./batch { Batch }
-import ./cellar { Cellar, Row }
+import ./batch { Batch, same_apart_from_readings }
+import ./cellar { Cellar, Row, has_batch }
 import ./units { Name }
 
 // That's some 20 KB.
@@ -17,15 +17,17 @@ pub State is state_machine.InRows {
 
   fn each_row(self, save: fn(take Row)) { save_cellar(@cellar, save) }
 
-  fn restore(edit self, row: Row) {
-    if not @cellar.restore(row) { panic("a snapshot's row doesn't fit those before it") }
-  }
+  fn restore(edit self, row: Row) { take_row(edit @cellar, row) }
 
   // Earlier builds saved the Cellar whole.
   fn restore_whole(edit self, saved: [u8]) -> Bool {
     @cellar = bytes.try_decode<Cellar>(saved) else return false
     true
   }
+}
+
+fn take_row(edit cellar: Cellar, row: Row) {
+  if not cellar.restore(row) { panic("a snapshot's row doesn't fit those before it") }
 }
 
 fn save_cellar(cellar: Cellar, save: fn(take Row)) {
@@ -42,6 +44,92 @@ fn save_batch(controller: Name, batch: Batch, save: fn(take Row)) {
   while end > 0 {
     start = max(end - readings_per_row, 0)
     save(:older_readings(controller, batch.readings_between(start, end)))
+    end = start
+  }
+}
+
+// ## Why the rows give the same Cellar
+
+pub proof fn row_reads_back(row: Row) {
+  claim bytes.is_copy(bytes.try_decode<Row>(bytes.encode(row)), row)
+}
+
+// Every row is taken, and they give the same entries in the same order, since `rebuilt` does.
+pub fn restored_from_rows(saved: Cellar) -> Cellar {
+  claim same as rebuilt
+
+  var restored = Cellar.new()
+  State { cellar: saved }.each_row(row => take_row(edit restored, row))
+  restored
+}
+
+spec fn is_same(a: Cellar, b: Cellar) -> Bool {
+  a == b
+    and a.batches.keys() == b.batches.keys()
+    and a.last_accepted.keys() == b.last_accepted.keys()
+}
+
+// A closure's invariant can't say where its caller's loops have got to. So these two functions
+// repeat the loops of save_cellar and save_batch, and `same as` ties them to the real ones.
+fn rebuilt(saved: Cellar) -> Cellar {
+  claim never panics
+  claim terminates
+  claim is_same(result, saved)
+
+  var restored = Cellar.new()
+  take_row(edit restored, :now(saved.now))
+  for controller, sequence in saved.last_accepted {
+    invariant restored.now == saved.now and restored.batches.size == 0
+    invariant restored.last_accepted.keys() + _rest.keys() == saved.last_accepted.keys()
+    invariant every key: Name {
+      restored.last_accepted.get(key)
+        == if _rest.has(key) { none } else { saved.last_accepted.get(key) }
+    }
+
+    take_row(edit restored, :last_accepted(controller, sequence))
+  }
+
+  spec numbers = restored.last_accepted
+  for controller, whole in saved.batches {
+    invariant restored.now == saved.now and identical(restored.last_accepted, numbers)
+    invariant restored.batches.keys() + _rest.keys() == saved.batches.keys()
+    invariant every key: Name {
+      restored.batches.get(key) == if _rest.has(key) { none } else { saved.batches.get(key) }
+    }
+
+    rebuild_batch(edit restored, controller, whole)
+  }
+
+  restored
+}
+
+spec fn has_one_more(before: Cellar, after: Cellar, controller: Name) -> Bool {
+  after.now == before.now
+    and identical(after.last_accepted, before.last_accepted)
+    and after.batches.keys() == before.batches.keys() + [controller]
+    and every other: Name {
+      other == controller or identical(after.batches.get(other), before.batches.get(other))
+    }
+}
+
+fn rebuild_batch(edit restored: Cellar, controller: Name, whole: Batch) {
+  proved require not restored.batches.has(controller), not has_batch(restored, whole.name)
+  proved require whole.ramp.since <= restored.now
+  claim never panics
+  claim terminates
+  claim has_one_more(old restored, restored, controller)
+    and restored.batches.get(controller) == whole
+
+  var end = max(whole.readings.size - readings_per_row, 0)
+  take_row(edit restored, :batch(controller, whole.without_oldest(end)))
+  while end > 0 {
+    invariant 0 <= end <= whole.readings.size and has_one_more(old restored, restored, controller)
+    invariant restored.batches.get(controller) is some(part)
+      and same_apart_from_readings(part, whole)
+      and part.readings.items() == whole.readings.items()[end..]
+
+    start = max(end - readings_per_row, 0)
+    take_row(edit restored, :older_readings(controller, whole.readings_between(start, end)))
     end = start
   }
 }
