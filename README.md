@@ -23,6 +23,12 @@ That prints:
     OK 1
     pale controller=fv1 step=1/3 name=primary state=waiting_for_time elapsed=0s minimum=72h0m0s target=18 goal=18 readings=1 temperature=18.4 gravity=1.0520 silent=0s
 
+### Your data folder
+**After the first start, always set `DATA_THERE=1`,** as in `DATA_THERE=1 tmp/main --listen …`. The server then refuses to start, with exit code 2, if its data folder is missing or empty. Without it, the server starts with no batches, and tells your controllers `IDLE`.
+
+A file that's been cut short after a crash is read up to the cut, with a line in the log, so the changes after the cut are lost. `DATA_THERE` doesn't prevent that. A cut that falls exactly between two changes can't be seen, and isn't logged. One inside the snapshot at the file's start is refused, with exit code 4.
+
+### Upgrading
 Before you upgrade, stop the server with SIGTERM. After a crash, start the old build once first, since a new one won't replay another build's commands. Copy the data folder if you may want to go back, since a build from before steps had conditions refuses one that this build has written.
 
 ## The protocol
@@ -159,6 +165,7 @@ No input crashes the code that parses a request or a datagram, runs a command, l
 ## What's only tested
 - That steps, conditions, elapsed, steady and rested times, targets and readings are the same after a shutdown, a kill, a power cut or an upgrade, and that nothing answered is lost when the disk fails. That's tested on a simulated machine. The built server is also killed and shut down with a full batch in it, and has to give the same `STATUS`, times included, and the same readings.
 - That a `NEXT` that got `OK` stands after a shutdown, a kill or a power cut.
+- That `DATA_THERE=1` refuses a missing folder, and that a file is read up to a cut.
 - That each step change and finish is logged once, whenever SIGTERM comes.
 - That a data folder from before steps had conditions, or from before `NEXT`, opens, and its batches carry on.
 - That a condition on one step doesn't make a later step end sooner.
