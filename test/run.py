@@ -9,46 +9,28 @@ At the end the brewer finishes it with NEXT.
 """
 import os
 import signal
-import socket
 import subprocess
 import time
 
-PORT = int(os.environ["PORT"])
+import built
+from built import KEPT, SENT, ask, controller
+
 FULL_BATCHES = int(os.environ.get("FULL_BATCHES", "1"))
-KEPT, SENT, WINDOW = 100_000, 100_100, 100
 servers = []
 
 
 def start():
-    flags = ["--listen", f"127.0.0.1:{PORT}", "--brewer-port", str(PORT + 1), "--data", "data"]
     with open("server.log", "ab") as log:
-        server = subprocess.Popen([os.environ["PROGRAM"], *flags], stdout=subprocess.PIPE, stderr=log)
+        server = subprocess.Popen(built.command(), stdout=subprocess.PIPE, stderr=log)
     servers.append(server)
     assert server.stdout.readline() == b"ready\n", open("server.log").read()[-2000:]
     return server
 
 
-def ask(line):
-    with socket.create_connection(("127.0.0.1", PORT + 1), timeout=30) as brewer:
-        brewer.sendall(line.encode() + b"\n")
-        brewer.shutdown(socket.SHUT_WR)
-        return brewer.makefile().read().splitlines()
-
-
-def controller():
-    udp = socket.socket(socket.AF_INET, socket.SOCK_DGRAM)
-    udp.settimeout(30)
-    udp.connect(("127.0.0.1", PORT))
-    return udp
-
-
 def fill(name):
-    with controller() as udp:
-        for first in range(0, SENT, WINDOW):
-            for sequence in range(first, first + WINDOW):
-                udp.send(f"READING {name} {sequence} 18.0625 1.05".encode())
-            replies = {udp.recv(256) for _ in range(WINDOW)}
-            assert replies == {f"HOLD {n} 18\n".encode() for n in range(first, first + WINDOW)}, replies
+    held, was_refused = built.fill(name)
+    assert not was_refused
+    return held
 
 
 def fill_with_conditions():
@@ -140,14 +122,15 @@ def main():
         start_ramp("fv63")
 
     began = time.monotonic()
-    for n in range(FULL_BATCHES):
+    held = fill("fv0")
+    for n in range(1, FULL_BATCHES):
         fill(f"fv{n}")
     print(f"{FULL_BATCHES * SENT} readings took {time.monotonic() - began:.1f} s")
     flood()
 
     status, readings = ask("STATUS"), ask("READINGS ale-0")
     assert status[0] == "OK 64" and readings[0] == f"OK {KEPT}"
-    assert [int(line.split()[0]) for line in readings[1:]] == list(range(SENT - KEPT, SENT))
+    assert [int(line.split()[0]) for line in readings[1:]] == held[-KEPT:]
     assert [line.split()[2] for line in (status[1], status[64])] == ["step=2/406"] * 2
 
     fill_with_conditions()
