@@ -19,6 +19,7 @@ None.
 13. A `NEXT` that names a step never ends any other step, however often or late it arrives.
 14. While the disk works, every step change and finish is logged once, even as the server is stopping.
 15. While readings are being answered `RETRY`, `STATUS` tells me so.
+16. A server with 1 GB or more keeps running with 64 full batches, and after SIGTERM another build opens them as they were. With less it may refuse readings and loads, but it still keeps running, and still upgrades.
 
 ## Other rules
 **Steps**
@@ -53,4 +54,5 @@ None.
 - Until some reading gets `RETRY`, a failing disk can make `STATUS` get `ERR try_later`. `READINGS` can get that afterward too.
 - A controller has one batch at a time, and no two batches have the same name. A schedule can't be edited, so remove the batch and load it again.
 - A `LOAD` gets the error of its leftmost bad step. Within a step, `bad_step` comes first, and then the leftmost bad value, be it a condition's or not.
+- When memory is short, `READINGS` waits up to a minute for room, and then gets `ERR try_later` and its connection is closed. It doesn't wait if the client has closed its sending side.
 - The brewer may have 16 connections. One is closed after ten idle minutes, or after a line that isn't a command.

@@ -29,7 +29,14 @@ That prints:
 A file that's been cut short after a crash is read up to the cut, with a line in the log, so the changes after the cut are lost. `DATA_THERE` doesn't prevent that. A cut that falls exactly between two changes can't be seen, and isn't logged. One inside the snapshot at the file's start is refused, with exit code 4.
 
 ### Upgrading
-Before you upgrade, stop the server with SIGTERM. After a crash, start the old build once first, since a new one won't replay another build's commands. Copy the data folder if you may want to go back, since a build from before steps had conditions refuses one that this build has written.
+Before you upgrade, stop the server with SIGTERM. After a crash, start the old build once first, since a new one won't replay another build's commands. Copy the data folder if you may want to go back, since a build without `NEXT batch step` refuses one that this build has written.
+
+Those earlier builds could fail to save a snapshot when their batches were nearly full, even at SIGTERM. This build then exits with 2, saying "another build stopped without a snapshot", and starting the old one again doesn't help. To open such a folder, copy it, and start this build once with `DATA_NEW_RULES=1`. That's safe here, since it gives their commands the same results. Stop it with SIGTERM, and leave the setting out from then on.
+
+### Memory
+**Give the server 1 GB.** Its limit is the machine's memory, unless you set one, as in `STET_MEMORY=1G`. As measured, 64 full batches take about 330 MB, or 5 MB each. That rose to 460 MB while a snapshot was saved, and to 540 MB with 16 `READINGS` at once or while reading an earlier build's snapshot.
+
+With less, it keeps running and can still be upgraded. But once its batches take 70% of the limit, readings get `RETRY` and loads get `ERR try_later`, until you remove a batch or give it more. With 256 MB, that's at about 35 full batches.
 
 ## The protocol
 Temperatures are in °C, from -50 to 150, and gravity is specific gravity, from 0.8 to 1.5. Both may have up to four decimal places. A name is 1 to 32 letters, digits, `-` or `_`.
@@ -58,7 +65,7 @@ A request is a line of up to 4,096 bytes. The reply is `OK`, or `OK n` and then 
 | `NEXT batch step` | Ends that step of the batch now, without waiting for its conditions. Plain `NEXT batch` ends whichever step it's at. See [Moving on by hand](#moving-on-by-hand). |
 | `REMOVE batch` | Deletes the batch and its readings, and frees its controller. |
 
-The server holds 64 batches, each with its latest 100,000 readings. When all are that full, it needs about 1 GB of memory. NOTES.md has the finer rules.
+The server holds 64 batches, each with its latest 100,000 readings. NOTES.md has the finer rules.
 
 ### When readings aren't being saved
 From when any reading gets `RETRY`, until one gets `HOLD` or the server restarts, every line of `STATUS` ends with one more field, `saving=failed`. Your schedules may have stopped, so look in the log for the cause, such as a full disk or too little memory.
@@ -167,7 +174,8 @@ No input crashes the code that parses a request or a datagram, runs a command, l
 - That a `NEXT` that got `OK` stands after a shutdown, a kill or a power cut.
 - That `DATA_THERE=1` refuses a missing folder, and that a file is read up to a cut.
 - That each step change and finish is logged once, whenever SIGTERM comes.
-- That a data folder from before steps had conditions, or from before `NEXT`, opens, and its batches carry on.
+- That a data folder from before steps had conditions, or from before `NEXT`, opens, and its batches carry on. One that an earlier build left without a snapshot opens with `DATA_NEW_RULES=1`.
+- That a server which has run out of memory keeps answering, and saves a snapshot at SIGTERM. slow/full_server.py, which is run by hand, also fills 64 batches in 1 GB and opens them with another build.
 - That a condition on one step doesn't make a later step end sooner.
 - That the clock counts running time, carries on from its saved time, and ignores outages and changes of date.
 - That requests are parsed correctly and become the right command, which reason a refused `LOAD` or `NEXT` gives, that a command's result is passed on as it is, how a target is written out, that the right reply is sent, and what the logs say.
