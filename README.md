@@ -34,7 +34,7 @@ Before you upgrade, stop the server with SIGTERM. After a crash, start the old b
 Those earlier builds could fail to save a snapshot when their batches were nearly full, even at SIGTERM. This build then exits with 2, saying "another build stopped without a snapshot", and starting the old one again doesn't help. To open such a folder, copy it, and start this build once with `DATA_NEW_RULES=1`. That's safe here, since it gives their commands the same results. Stop it with SIGTERM, and leave the setting out from then on.
 
 ### Memory
-**Give the server 1 GB.** Its limit is the machine's memory, unless you set one, as in `STET_MEMORY=1G`. As measured, 64 full batches take about 330 MB, or 5 MB each. That rose to 460 MB while a snapshot was saved, and to 540 MB with 16 `READINGS` at once or while reading an earlier build's snapshot.
+**Give the server 1 GB.** Its limit is the machine's memory, unless you set one, as in `STET_MEMORY=1G`. As measured, 64 full batches take about 330 MB, or 5 MB each. That rose to 470 MB while a snapshot was saved, and to 540 MB with 16 `READINGS` at once or while reading an earlier build's snapshot.
 
 With less, it keeps running and can still be upgraded. But once its batches take 70% of the limit, readings get `RETRY` and loads get `ERR try_later`, until you remove a batch or give it more. With 256 MB, that's at about 35 full batches.
 
@@ -163,7 +163,7 @@ A restart reads a *snapshot* of all the batches, and runs the commands that were
 - Stet's server/state_machine has its own proof that a command is saved before it's answered, and is run again at a restart.
 
 ### Crashes
-No input crashes the code that parses a request or a datagram, runs a command, looks up a batch or writes a `STATUS` line.
+No input crashes the code that parses a request or a datagram, runs a command, looks up a batch or writes a batch's own fields in `STATUS`.
 
 ## What's checked at run time
 - The range of each number and the spelling of each name, as a request or a datagram is read.

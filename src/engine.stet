@@ -241,8 +241,8 @@ fn look_up(cellar: Cellar, query: Query) -> Found {
 // port. So it arrives at the same Cellar, as long as both read back as they were written.
 // snapshot.stet proves that of its rows.
 
-// This is how earlier builds saved it.
-pub proof fn whole_snapshot_reads_back(cellar: Cellar) {
+// Earlier builds saved a snapshot whole, and those are still read.
+pub proof fn snapshot_reads_back(cellar: Cellar) {
   claim bytes.is_copy(bytes.try_decode<Cellar>(bytes.encode(cellar)), cellar)
 }
 
