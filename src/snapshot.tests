@@ -1,8 +1,10 @@
 import ./batch { Reading }
 import ./schedule { Schedule, Step }
 
+type ReadingCount = Int where 0 <= it <= 10_500
+
 // The batch has every condition, and a removed one has left its controller's last number.
-fn cellar_with(readings: Size) -> Cellar {
+fn cellar_with(readings: ReadingCount) -> Cellar {
   step = Step {
     name: "rise",
     target: 21,

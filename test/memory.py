@@ -6,6 +6,7 @@ a snapshot, which is what another build needs. MEMORY lists the limits to try.
 """
 import concurrent.futures
 import os
+import re
 
 from built import KEPT, SENT, ask, controller, fill, log, running, without_times
 
@@ -44,6 +45,11 @@ def ask_for_readings(count):
     assert reply == ["ERR try_later"] or (reply[0], len(reply)) == (f"OK {count}", count + 1), reply[0]
 
 
+def check_last_snapshot():
+    """The engine says so in the log if it couldn't save one, though the exit code is still 0."""
+    assert not re.search("^state_machine: .*snapshot", log(), re.MULTILINE), log()[-2000:]
+
+
 for memory in os.environ.get("MEMORY", "24M 48M").split():
     with running(memory, STET_MEMORY=memory):
         kept = fill_until_refused()
@@ -51,11 +57,11 @@ for memory in os.environ.get("MEMORY", "24M 48M").split():
             list(pool.map(ask_for_readings, [len(kept["ale-0"])] * 8))
         check_next_reading(kept)
         status = [line.removesuffix(" saving=failed") for line in ask("STATUS")]
-    assert "snapshot" not in log(), log()[-2000:]
+    check_last_snapshot()
 
     with running(memory, STET_MEMORY=memory):
         assert without_times(ask("STATUS")) == without_times(status)
-    assert "snapshot" not in log(), log()[-2000:]
+    check_last_snapshot()
 
     with running(memory):
         for batch, sequences in kept.items():
