@@ -40,8 +40,7 @@ def fill_and_upgrade(folder, batches, memory, other_build):
     with running(folder, STET_MEMORY=memory) as server:
         for n in range(batches):
             assert ask(f"LOAD full{n} h{n} 0.001 18 p,18,1d,1") == ["OK"]
-            _, was_refused = fill(f"h{n}")
-            assert not was_refused
+            fill(f"h{n}")
         status, readings = ask("STATUS"), ask("READINGS full0")
         print_peak(server, f"filling {batches} batches in {memory}")
 

@@ -1,11 +1,14 @@
 """Helpers for scripts that drive the built server."""
 import contextlib
 import os
+import signal
 import socket
 import subprocess
 
 PORT = int(os.environ["PORT"])
-KEPT, SENT, WINDOW = 100_000, 100_100, 100
+KEPT = 100_000  # How many readings a batch keeps.
+SENT = 100_100  # How many `fill` sends.
+BURST = 100
 
 
 def command(folder="data", program=None):
@@ -14,13 +17,17 @@ def command(folder="data", program=None):
 
 
 def log():
+    """What the server has logged since its latest start."""
     with open("server.log") as file:
         return file.read()
 
 
 @contextlib.contextmanager
-def running(folder="data", program=None, **settings):
-    """Runs the server with these environment variables, and expects SIGTERM to stop it cleanly."""
+def running(folder="data", program=None, stop=signal.SIGTERM, **settings):
+    """Runs the server with these environment variables, and then sends it the signal `stop`.
+
+    SIGTERM has to stop it cleanly.
+    """
     with open("server.log", "wb") as errors:
         server = subprocess.Popen(
             command(folder, program), stdout=subprocess.PIPE, stderr=errors, env=os.environ | settings
@@ -28,35 +35,46 @@ def running(folder="data", program=None, **settings):
     try:
         assert server.stdout.readline() == b"ready\n", log()[-2000:]
         yield server
-        server.terminate()
-        assert server.wait(60) == 0, log()[-2000:]
+        server.send_signal(stop)
+        assert server.wait(30) == (0 if stop == signal.SIGTERM else -stop), log()[-2000:]
     finally:
         server.kill()
 
 
 def ask(line):
+    """Sends a request, as the brewer, and returns the lines of the reply."""
     with socket.create_connection(("127.0.0.1", PORT + 1), timeout=60) as brewer:
         brewer.sendall(line.encode() + b"\n")
         brewer.shutdown(socket.SHUT_WR)
         return brewer.makefile().read().splitlines()
 
 
-def controller():
+def controller(timeout=60):
     udp = socket.socket(socket.AF_INET, socket.SOCK_DGRAM)
-    udp.settimeout(60)
+    udp.settimeout(timeout)
     udp.connect(("127.0.0.1", PORT))
     return udp
 
 
-def fill(name):
-    """Sends more readings than a batch keeps, in bursts, but stops after a burst with a RETRY.
+def send(datagram, timeout=60):
+    """Sends one datagram, as a controller, and returns the reply without its newline."""
+    with controller(timeout) as udp:
+        udp.send(datagram.encode())
+        reply = udp.recv(256).decode()
+    assert reply.endswith("\n"), reply
+    return reply[:-1]
 
-    Returns the numbers that got HOLD, and whether any got RETRY.
+
+def fill(name, may_be_refused=False):
+    """Sends more readings than a batch keeps, in bursts.
+
+    Returns the numbers that got HOLD, and whether any got RETRY. That's a failure unless
+    `may_be_refused` is set, and then it stops after that burst.
     """
     held, retried = [], []
     with controller() as udp:
-        for first in range(0, SENT, WINDOW):
-            burst = range(first, first + WINDOW)
+        for first in range(0, SENT, BURST):
+            burst = range(first, first + BURST)
             for sequence in burst:
                 udp.send(f"READING {name} {sequence} 18.0625 1.05".encode())
             replies = sorted((udp.recv(256).decode().split() for _ in burst), key=lambda r: int(r[1]))
@@ -71,7 +89,12 @@ def fill(name):
                     assert int(reply[3]) > sequence and ["HOLD", reply[3], "18"] in replies, reply
             if retried:
                 break
+    assert may_be_refused or not retried, retried
     return held, bool(retried)
+
+
+def saved_sequences(batch):
+    return [int(line.split()[0]) for line in ask(f"READINGS {batch}")[1:]]
 
 
 def without_times(status):

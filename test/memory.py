@@ -8,7 +8,7 @@ import concurrent.futures
 import os
 import re
 
-from built import KEPT, SENT, ask, controller, fill, log, running, without_times
+from built import KEPT, SENT, ask, fill, log, running, saved_sequences, send, without_times
 
 
 def fill_until_refused():
@@ -18,7 +18,7 @@ def fill_until_refused():
         if (reply := ask(f"LOAD ale-{n} fv{n} 0.001 18 p,18,1d,1")) != ["OK"]:
             assert reply == ["ERR try_later"]
             break
-        held, was_refused = fill(f"fv{n}")
+        held, was_refused = fill(f"fv{n}", may_be_refused=True)
         kept[f"ale-{n}"] = held[-KEPT:]
         if was_refused:
             break
@@ -28,13 +28,11 @@ def fill_until_refused():
 def check_next_reading(kept):
     """The burst's own memory has been freed, so there may be room for one more."""
     n = len(kept) - 1
-    with controller() as udp:
-        udp.send(f"READING fv{n} {SENT} 18.0625 1.05".encode())
-        reply = udp.recv(256).decode()
-    if reply == f"HOLD {SENT} 18\n":
+    reply = send(f"READING fv{n} {SENT} 18.0625 1.05")
+    if reply == f"HOLD {SENT} 18":
         kept[f"ale-{n}"] = (kept[f"ale-{n}"] + [SENT])[-KEPT:]
     else:
-        assert reply == f"RETRY {SENT}\n"
+        assert reply == f"RETRY {SENT}"
     marked = sum(line.endswith(" saving=failed") for line in ask("STATUS"))
     assert marked == (len(kept) if reply.startswith("RETRY") else 0)
 
@@ -65,5 +63,5 @@ for memory in os.environ.get("MEMORY", "24M 48M").split():
 
     with running(memory):
         for batch, sequences in kept.items():
-            assert [int(line.split()[0]) for line in ask(f"READINGS {batch}")[1:]] == sequences
+            assert saved_sequences(batch) == sequences
     print(f"{memory} held {sum(map(len, kept.values()))} readings")

@@ -9,28 +9,11 @@ At the end the brewer finishes it with NEXT.
 """
 import os
 import signal
-import subprocess
 import time
 
-import built
-from built import KEPT, SENT, ask, controller
+from built import KEPT, SENT, ask, controller, fill, log, running, saved_sequences, send
 
 FULL_BATCHES = int(os.environ.get("FULL_BATCHES", "1"))
-servers = []
-
-
-def start():
-    with open("server.log", "ab") as log:
-        server = subprocess.Popen(built.command(), stdout=subprocess.PIPE, stderr=log)
-    servers.append(server)
-    assert server.stdout.readline() == b"ready\n", open("server.log").read()[-2000:]
-    return server
-
-
-def fill(name):
-    held, was_refused = built.fill(name)
-    assert not was_refused
-    return held
 
 
 def fill_with_conditions():
@@ -52,25 +35,20 @@ def flood():
         for n in range(50_000):
             udp.send(f"READING stranger-{n} 1 18 1.05".encode() if n % 2 else b"\xff" * 1_400)
     for _ in range(30):
-        with controller() as udp:
-            udp.settimeout(1)
-            udp.send(b"READING fv0 0 18 1.05")
-            try:
-                assert udp.recv(256) == f"STALE 0 18 {SENT - 1}\n".encode()
-                return
-            except TimeoutError:
-                pass
+        try:
+            assert send("READING fv0 0 18 1.05", timeout=1) == f"STALE 0 18 {SENT - 1}"
+            return
+        except TimeoutError:
+            pass
     raise AssertionError("no reply after the flood")
 
 
 def start_ramp(name):
     """Ends the batch's first step, and leaves its target partway to the next one's."""
-    with controller() as udp:
-        for sequence in range(4):
-            time.sleep(0.4)
-            udp.send(f"READING {name} {sequence} 18 1.01".encode())
-            reply = udp.recv(256).split()
-    assert reply[:2] == [b"HOLD", b"3"] and 18 < float(reply[2]) < 99, reply
+    for sequence in range(4):
+        time.sleep(0.4)
+        reply = send(f"READING {name} {sequence} 18 1.01").split()
+    assert reply[:2] == ["HOLD", "3"] and 18 < float(reply[2]) < 99, reply
 
 
 def status_after_tick():
@@ -83,36 +61,13 @@ def status_after_tick():
     raise AssertionError("the clock stands still")
 
 
-def restart(server, stop, exit_code, readings):
-    status = status_after_tick()
-    stop(server)
-    assert server.wait(30) == exit_code
-    server = start()
+def check_same(status, readings):
     after = ask("STATUS")
     assert after == status, [pair for pair in zip(status, after) if pair[0] != pair[1]]
     assert ask("READINGS ale-0") == readings
-    return server
 
 
-def finish_by_hand(server):
-    """Kills the server as soon as NEXT has been answered."""
-    readings = ask("READINGS lager")
-    assert ask("NEXT ale-0") == ["ERR waiting_for_time"]
-    began = time.monotonic()
-    assert ask("NEXT lager".ljust(4_096)) == ["OK"]
-    print(f"NEXT took {(time.monotonic() - began) * 1000:.1f} ms")
-    server.kill()
-    server.wait(30)
-
-    server = start()
-    assert " state=finished " in ask("STATUS")[-1] and ask("READINGS lager") == readings
-    logged = 'schedule finished from="s" batch="lager" controller="wide" by=brewer\n'
-    assert open("server.log").read().count(logged) == 1
-    return server
-
-
-def main():
-    server = start()
+with running(stop=signal.SIGKILL):
     for n in range(64):
         goal = 18 if n < FULL_BATCHES else 99
         line = f"LOAD ale-{n} fv{n} 0.001 18 s,18,0s,1" + f" s,{goal},1d,9" * 405
@@ -122,7 +77,7 @@ def main():
         start_ramp("fv63")
 
     began = time.monotonic()
-    held = fill("fv0")
+    held, _ = fill("fv0")
     for n in range(1, FULL_BATCHES):
         fill(f"fv{n}")
     print(f"{FULL_BATCHES * SENT} readings took {time.monotonic() - began:.1f} s")
@@ -130,22 +85,28 @@ def main():
 
     status, readings = ask("STATUS"), ask("READINGS ale-0")
     assert status[0] == "OK 64" and readings[0] == f"OK {KEPT}"
-    assert [int(line.split()[0]) for line in readings[1:]] == held[-KEPT:]
+    assert saved_sequences("ale-0") == held[-KEPT:]
     assert [line.split()[2] for line in (status[1], status[64])] == ["step=2/406"] * 2
 
     fill_with_conditions()
+    status = status_after_tick()
 
-    # After a kill, the log is run again. After SIGTERM, everything comes from the snapshot.
-    server = restart(server, subprocess.Popen.kill, -signal.SIGKILL, readings)
-    server = restart(server, subprocess.Popen.terminate, 0, readings)
-    server = finish_by_hand(server)
+# After a kill, the log is run again. After SIGTERM, everything comes from the snapshot.
+with running():
+    check_same(status, readings)
+    status = status_after_tick()
 
-    server.terminate()
-    assert server.wait(30) == 0
+# The server is killed as soon as NEXT has been answered.
+with running(stop=signal.SIGKILL):
+    check_same(status, readings)
+    readings = ask("READINGS lager")
+    assert ask("NEXT ale-0") == ["ERR waiting_for_time"]
+    began = time.monotonic()
+    assert ask("NEXT lager".ljust(4_096)) == ["OK"]
+    print(f"NEXT took {(time.monotonic() - began) * 1000:.1f} ms")
+logged = log()
 
-
-try:
-    main()
-finally:
-    for server in servers:
-        server.kill()
+with running():
+    assert " state=finished " in ask("STATUS")[-1] and ask("READINGS lager") == readings
+finish = 'schedule finished from="s" batch="lager" controller="wide" by=brewer\n'
+assert (logged + log()).count(finish) == 1

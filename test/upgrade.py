@@ -1,12 +1,9 @@
 #!/usr/bin/env python3
 """Starts the built server on folders that earlier builds wrote. They all saved snapshots whole."""
 import base64
-import contextlib
 import os
-import socket
-import subprocess
 
-PORT = int(os.environ["PORT"])
+from built import ask, running, send
 
 # The server without conditions was stopped with SIGTERM, after these loads and a few readings:
 #   LOAD pale fv1 0.001 18 primary,18,0s,1 rise,21,2s,9 crash,2,1d,1
@@ -77,41 +74,15 @@ LOGGED_STATUS = [
 ]
 
 
-def ask(line):
-    with socket.create_connection(("127.0.0.1", PORT + 1), timeout=30) as brewer:
-        brewer.sendall(line.encode() + b"\n")
-        brewer.shutdown(socket.SHUT_WR)
-        return brewer.makefile().read().splitlines()
-
-
-def send(datagram):
-    with socket.socket(socket.AF_INET, socket.SOCK_DGRAM) as udp:
-        udp.settimeout(30)
-        udp.sendto(datagram.encode(), ("127.0.0.1", PORT))
-        return udp.recv(256).decode().strip()
-
-
-@contextlib.contextmanager
-def server_on(folder, files, **settings):
-    os.makedirs(folder, 0o700, exist_ok=True)
+def write_folder(folder, files):
+    os.makedirs(folder, 0o700)
     for name, contents in files.items():
         with open(f"{folder}/{name}", "wb") as file:
             file.write(contents)
-
-    flags = ["--listen", f"127.0.0.1:{PORT}", "--brewer-port", str(PORT + 1), "--data", folder]
-    server = subprocess.Popen(
-        [os.environ["PROGRAM"], *flags], stdout=subprocess.PIPE, env=os.environ | settings
-    )
-    try:
-        assert server.stdout.readline() == b"ready\n"
-        yield
-        server.terminate()
-        assert server.wait(30) == 0
-    finally:
-        server.kill()
+    return folder
 
 
-with server_on("old", OLD_FILES):
+with running(write_folder("old", OLD_FILES)):
     assert ask("STATUS") == OLD_STATUS
     assert ask("READINGS pale") == OLD_READINGS
 
@@ -120,7 +91,7 @@ with server_on("old", OLD_FILES):
     assert send("READING fv1 6 18 1.01").startswith("HOLD 6 ")
     assert " step=3/3 name=crash " in ask("STATUS")[1]
 
-with server_on("stuck", STUCK_FILES):
+with running(write_folder("stuck", STUCK_FILES)):
     assert ask("STATUS") == STUCK_STATUS
     assert ask("NEXT porter") == ["OK"]
     assert " step=2/2 name=crash " in ask("STATUS")[1]
@@ -128,7 +99,7 @@ with server_on("stuck", STUCK_FILES):
     assert send("READING fv4 3 18 1.017") == "STALE 3 18.0078 3"
 
 # The setting is only needed once.
-with server_on("logged", LOGGED_FILES, DATA_NEW_RULES="1"):
+with running(write_folder("logged", LOGGED_FILES), DATA_NEW_RULES="1"):
     assert ask("STATUS") == LOGGED_STATUS
-with server_on("logged", {}):
+with running("logged"):
     assert ask("STATUS") == LOGGED_STATUS
