@@ -1,6 +1,8 @@
 """Helpers for scripts that drive the built server."""
 import contextlib
 import os
+import pathlib
+import shutil
 import signal
 import socket
 import subprocess
@@ -14,6 +16,13 @@ BURST = 100
 def command(folder="data", program=None):
     flags = ["--listen", f"127.0.0.1:{PORT}", "--brewer-port", str(PORT + 1), "--data", folder]
     return [program or os.environ["PROGRAM"], *flags]
+
+
+def unpack(name):
+    """Makes a data folder of that name from the archive in folders/, and returns the name."""
+    os.mkdir(name, 0o700)
+    shutil.unpack_archive(pathlib.Path(__file__).parent / "folders" / f"{name}.tar.gz", name)
+    return name
 
 
 def log():
