@@ -69,6 +69,44 @@ def check_before_named_next_killed():
         assert ask("STATUS") == status
 
 
+def check_before_tidying_killed():
+    """It has no snapshot of these commands, which include both of the shapes that NEXT is saved in:
+
+    LOAD mild fv6 0.001 18 a,18,0s,1,below=1.015 b,18,0s,1,below=1.015
+        c,18,0s,1,below=1.015,steady=1d,rest=1d
+    LOAD gone fv7 0.001 18 p,18,1d,1
+    fv7's reading 9, and REMOVE gone
+    three readings from fv6, NEXT mild, three more, and NEXT mild 02
+    """
+    with running(unpack("before_tidying_killed"), DATA_NEW_RULES="1"):
+        assert ask("STATUS") == [
+            "OK 1",
+            "mild controller=fv6 step=3/3 name=c state=waiting_for_readings elapsed=0s minimum=0s"
+            " target=18 goal=18 readings=6 temperature=18 gravity=1.0170 silent=0s"
+            " below=1.0150 steady=0s/24h0m0s rest=0s/24h0m0s",
+        ]
+
+
+def check_before_tidying():
+    """That build carried on with the folder above, to reading 1010. So it has every kind of row."""
+    with running(unpack("before_tidying")):
+        assert ask("STATUS") == [
+            "OK 1",
+            "mild controller=fv6 step=3/3 name=c state=waiting_for_below elapsed=2s minimum=0s"
+            " target=18 goal=18 readings=1010 temperature=18 gravity=1.0170 silent=0s"
+            " below=1.0150 steady=1s/24h0m0s rest=1s/24h0m0s",
+        ]
+        ages = [0] * 6 + [1] * 3 + [2] * 1001
+        readings = [f"{n} age={age}s temperature=18 gravity=1.0170" for n, age in enumerate(ages, 1)]
+        assert ask("READINGS mild") == ["OK 1010", *readings]
+
+        # The removed batch has left its controller's last number.
+        assert ask("LOAD bock fv7 0.001 12 p,12,1d,1") == ["OK"]
+        assert send("READING fv7 9 12 1.05") == "STALE 9 12 9"
+
+
 check_before_conditions()
 check_before_next()
 check_before_named_next_killed()
+check_before_tidying_killed()
+check_before_tidying()
