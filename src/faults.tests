@@ -2,14 +2,13 @@
 import random
 import tasks
 import test_peers
-import time
 import server/scenarios {
   checkpoint, day, kill, power_loss, send_sigterm, set_disk_fault, start, start_build,
   udp_connect_to, wait, write_bytes,
 }
 import ./scene {
-  ask, elapsed, load_finished_porter, load_pale, load_stuck, restart, saved_sequences, send, status,
-  target_in, with_server,
+  Timeline, ask, duration, elapsed, field_in, load_finished_porter, load_pale, load_stuck, restart,
+  saved_sequences, send, status_field, status_lines, step_changes, target_in, with_server,
 }
 import ./units { Celsius }
 
@@ -35,7 +34,7 @@ test "whatever fails, nothing that was answered is lost, and no reading counts t
     // A reply may come after the controller has given up waiting.
     late_reply = send("")
     is_saved = saved_sequences("pale") == ["1", "2", "3"]
-    expect status("step") == if is_saved { "2/2" } else { "1/2" }
+    expect status_field("pale", "step") == if is_saved { "2/2" } else { "1/2" }
     if reading_reply.starts_with("HOLD") or late_reply.starts_with("HOLD") { expect is_saved }
     if load_reply == "OK" { expect ask("READINGS stout") == "OK 0" }
     if load_reply == "ERR try_later" { expect ask("READINGS stout") == "ERR no_such_batch" }
@@ -45,7 +44,7 @@ test "whatever fails, nothing that was answered is lost, and no reading counts t
     expect resend_reply == if is_saved { "STALE 3 18 3" } else { "HOLD 3 18" }
     power_loss()
     start([])
-    expect saved_sequences("pale") == ["1", "2", "3"] and status("step") == "2/2"
+    expect saved_sequences("pale") == ["1", "2", "3"] and status_field("pale", "step") == "2/2"
   })
 }
 
@@ -56,13 +55,14 @@ test "whatever fails, a NEXT that got OK stands, and sending it again ends no se
     power_loss()
     start([])
 
-    is_saved = status("step") == "2/2"
+    is_saved = status_field("pale", "step") == "2/2"
     if reply == "OK" { expect is_saved }
     if reply == "ERR try_later" { expect not is_saved }
     expect ask("NEXT pale") == if is_saved { "ERR waiting_for_readings" } else { "OK" }
     power_loss()
     start([])
-    expect status("step") == "2/2" and status("state") == "waiting_for_readings"
+    expect status_field("pale", "step") == "2/2"
+      and status_field("pale", "state") == "waiting_for_readings"
     expect saved_sequences("pale") == ["1", "2", "3"]
   })
 }
@@ -73,11 +73,11 @@ test "with a full disk, NEXT changes nothing, and has to be sent again" {
     (before, since) = (ask("STATUS"), checkpoint())
     set_disk_fault(:full)
     expect ask("NEXT pale") == "ERR try_later"
-    expect ask("STATUS") == before and not since.was_logged("from=")
+    expect ask("STATUS") == before and step_changes(since).is_empty()
 
     set_disk_fault(:ok)
     wait(1m)
-    expect ask("NEXT pale") == "OK" and status("step") == "2/2"
+    expect ask("NEXT pale") == "OK" and status_field("pale", "step") == "2/2"
   })
 }
 
@@ -92,7 +92,7 @@ test "whatever fails, a step's time never goes back from what was reported" {
 
     power_loss()
     start([])
-    expect elapsed() >= if reply.contains(" elapsed=19s ") { 19s } else { 9s }
+    expect elapsed("pale") >= if reply.contains(" elapsed=19s ") { 19s } else { 9s }
   })
 }
 
@@ -104,28 +104,19 @@ test "with a full disk, a reading has to be sent again, and reports go on" {
     expect ask("LOAD stout fv2 0.001 20 primary,20,1d,1") == "ERR try_later"
     wait(1m)
     expect ask("READINGS stout") == "ERR no_such_batch"
-    expect status("readings") == "0"
+    expect status_field("pale", "readings") == "0"
 
     set_disk_fault(:ok)
     wait(1m)
     expect send("READING fv1 1 18 1.05") == "HOLD 1 18"
-    expect elapsed() >= 2m
+    expect elapsed("pale") >= 2m
   })
 }
 
 // ## When readings aren't being saved
 
-// A failing disk can hold a reply up for longer than `send` waits.
-fn send_and_wait(datagram: Str) -> Text {
-  udp_connect_to("controller", 8091)
-  write_bytes("controller", datagram, 1m).bytes().utf8_lossy().trim_end()
-}
-
-fn status_lines() -> List<Text> {
-  lines = ask("STATUS").lines()
-  expect lines[0] == "OK {lines.size - 1}"
-  lines[1..].map(line => "{line}")
-}
+// A failing disk can hold a reply up for longer than `send` usually waits.
+const slow_reply = 1m
 
 test "with a full disk, every line of STATUS says so, until a reading is saved" {
   with_server(() => {
@@ -162,15 +153,15 @@ test "STATUS says that saving has failed exactly from a RETRY until a HOLD or a 
         :fill_disk => set_disk_fault(:full, optional: true)
         :break_disk => set_disk_fault(:error, optional: true)
         :mend_disk => set_disk_fault(:ok)
-        :new_reading => reply = send_and_wait("READING fv1 {4 + i} 18 1.017")
-        :old_reading => reply = send_and_wait("READING fv2 1 18 1.017")
-        :stray_reading => reply = send_and_wait("READING fv3 1 18 1.017")
+        :new_reading => reply = send("READING fv1 {4 + i} 18 1.017", timeout: slow_reply)
+        :old_reading => reply = send("READING fv2 1 18 1.017", timeout: slow_reply)
+        :stray_reading => reply = send("READING fv3 1 18 1.017", timeout: slow_reply)
         :pause => wait(15s)
       }
 
       if reply.starts_with("RETRY ") { has_failed = true }
       if reply.starts_with("HOLD ") { has_failed = false }
-      report = write_bytes("patient-brewer", "STATUS\n", 1m).bytes().utf8_lossy()
+      report = write_bytes("patient-brewer", "STATUS\n", slow_reply).bytes().utf8_lossy()
       expect report.count(" saving=failed\n") == if has_failed { 2 } else { 0 }
     }
 
@@ -188,7 +179,9 @@ test "while saving fails, STATUS shows all that's known to be saved, and no more
     for i in 4..=5 { expect send("READING fv1 {i} 18 1.015") == "HOLD {i} 18" }
 
     set_disk_fault(each(:full, :error))
-    expect send_and_wait("READING fv1 6 18 1.015") == "RETRY 6"  // It would end the step.
+
+    // It would end the step.
+    expect send("READING fv1 6 18 1.015", timeout: slow_reply) == "RETRY 6"
     wait(30s)
     saved = "OK 1\npale controller=fv1 step=1/2 name=primary state=waiting_for_gravity elapsed=0s minimum=0s target=18 goal=18 readings=5 temperature=18 gravity=1.0150 silent=0s below=1.0150"
     expect ask("STATUS") == "{saved} saving=failed"
@@ -205,21 +198,24 @@ fn load_and_ramp() {
     expect send("READING fv1 {sequence} 18 1.010").starts_with("HOLD ")
   }
 
-  expect status("step") == "2/3" and elapsed() == 6s and status("target") != "18"
+  expect status_field("pale", "step") == "2/3"
+    and elapsed("pale") == 6s
+    and status_field("pale", "target") != "18"
 }
 
 // What STATUS and READINGS don't show has to have been kept too.
 fn expect_to_carry_on() {
-  expect send("READING fv1 5 18 1.010") == "STALE 5 {status("target")} 5"
+  expect send("READING fv1 5 18 1.010") == "STALE 5 {status_field("pale", "target")} 5"
   expect send("READING fv1 6 18 1.010").starts_with("HOLD 6 ")
-  expect status("step") == "3/3"
+  expect status_field("pale", "step") == "3/3"
 }
 
 test "whatever fails while a shutdown takes its snapshot, a batch is as it was" {
   with_server(() => {
     load_and_ramp()
-    (before, readings, target) = (elapsed(), ask("READINGS pale"), status("target"))
-    began_ms = checkpoint().at
+    (before, readings, target) =
+      (elapsed("pale"), ask("READINGS pale"), status_field("pale", "target"))
+    timeline = Timeline()
     simulate(() => {
       send_sigterm()
       start([])
@@ -227,10 +223,10 @@ test "whatever fails while a shutdown takes its snapshot, a batch is as it was" 
 
     power_loss()
     start([])
-    expect ask("READINGS pale") == readings and status("target") == target
+    expect ask("READINGS pale") == readings and status_field("pale", "target") == target
 
     // A fault may leave the server running for long enough to save its clock again.
-    expect before <= elapsed() <= before + 1s + 1ms * (checkpoint().at - began_ms)
+    expect before <= elapsed("pale") <= before + 1s + timeline.now()
     expect_to_carry_on()
   })
 }
@@ -275,7 +271,7 @@ test "whatever fails, the steady and rested times are kept, and an outage adds n
     // This drops the first reading from the run. Both times grow by the running time since the
     // last.
     expect send("READING fv1 3 18 1.0110") == "HOLD 3 18"
-    ages = ask("READINGS pale").lines()[1..].map(line => age_in(line))
+    ages = ask("READINGS pale").lines()[1..].map(line => duration(field_in(line, "age")))
     expect ages[3] < 1h
 
     // Each of these times is rounded down to a second.
@@ -284,13 +280,7 @@ test "whatever fails, the steady and rested times are kept, and an outage adds n
   })
 }
 
-fn age_in(line: Str) -> Duration {
-  time.parse_duration(line.words().list()[1].trim_prefix("age=")) else panic("no age in {line}")
-}
-
-fn time_so_far(condition: Str) -> Duration {
-  time.parse_duration(status(condition).cut('/').0) else panic("no time for {condition}")
-}
+fn time_so_far(condition: Str) -> Duration { duration(status_field("pale", condition).cut('/').0) }
 
 // ## Scripted controllers
 
@@ -316,23 +306,22 @@ fn bad_network(seed: u64) -> test_peers.Schedule<Packet> {
   arrivals
 }
 
-data Told { target: Celsius, at_ms: Int }
+data Told { target: Celsius, at: Duration }
 
 // What a controller has been told, the latest last.
 data Controller { accepted: List<Int> = [], told: List<Told> }
 
 test "controllers on a bad network get through their schedules, and are never ramped too fast" {
   with_server(() => {
-    began_ms = checkpoint().at
+    timeline = Timeline()
     for tank in 0..tanks {
       expect ask("LOAD ale-{tank} fv{tank} 0.001 18 rise,19,1m,36 crash,17.5,1m,36") == "OK"
     }
 
-    var controllers =
-      List.filled(tanks, Controller { told: [Told { target: 18, at_ms: began_ms }] })
+    var controllers = List.filled(tanks, Controller { told: [Told { target: 18, at: 0s }] })
     var arrivals = bad_network(each(1, 2, 3)), has_had_power_cut = false
     while arrivals.pop_soonest() is some((due_ms, Packet { tank, sequence })) {
-      wait(1ms * max(began_ms + due_ms - checkpoint().at, 0))
+      wait(max(1ms * due_ms - timeline.now(), 0s))
       if due_ms > 130_000 and not has_had_power_cut {
         power_loss()
         start([])
@@ -341,7 +330,7 @@ test "controllers on a bad network get through their schedules, and are never ra
 
       // Gravity falls for the first ten readings.
       gravity = units.SpecificGravity.units(10_100 + 20 * max(10 - sequence, 0))
-      now_ms = checkpoint().at
+      now = timeline.now()
       reply = send("READING fv{tank} {sequence} 18 {gravity}", "fv{tank}")
       edit controller = controllers[tank]
       held = controller.told[controller.told.size - 1].target
@@ -354,12 +343,12 @@ test "controllers on a bad network get through their schedules, and are never ra
       target = target_in(reply)
       for earlier in controller.told {
         // 36 degrees an hour is a ten-thousandth of a degree in 10 ms.
-        expect (target - earlier.target).abs().units <= (now_ms - earlier.at_ms).ceil_div(10)
+        expect (target - earlier.target).abs().units <= (now - earlier.at).ms().ceil_div(10)
       }
 
       if sequence <= 10 { expect target >= held }  // It's too early to crash.
       controller.accepted.push(sequence)
-      controller.told.push(Told { target, at_ms: now_ms })
+      controller.told.push(Told { target, at: now })
     }
 
     for tank, controller in controllers {
@@ -373,7 +362,7 @@ test "controllers on a bad network get through their schedules, and are never ra
 // ## The log
 
 fn changes_logged(since: scenarios.Checkpoint, batch: Str) -> Int {
-  since.log_lines().count(line => line.contains(" from=") and line.contains(" batch=\"{batch}\" "))
+  step_changes(since).count(line => line.contains(" batch=\"{batch}\" "))
 }
 
 test "the steps that a burst of readings ends are logged, though SIGTERM follows at once" {
@@ -390,7 +379,7 @@ test "the steps that a burst of readings ends are logged, though SIGTERM follows
     }
 
     restart(:sigterm)
-    lines = ask("STATUS").lines()[1..]
+    lines = status_lines()
     expect lines.any(line => line.contains(" name=q "))
     for line in lines {
       expect changes_logged(since, line.cut(' ').0) == line.count(" name=q ")
@@ -420,7 +409,7 @@ test "the log has each step change once, whoever makes it and whenever the serve
     set_disk_fault(:ok)
     start([])
 
-    for line in ask("STATUS").lines()[1..] {
+    for line in status_lines() {
       has_moved = line.contains(" name=rest ") or line.contains(" state=finished ")
       expect changes_logged(since, line.cut(' ').0) == if has_moved { 1 } else { 0 }
     }

@@ -2,8 +2,9 @@
 import tasks
 import server/scenarios { checkpoint, day, move_clock, send_sigterm, start, wait, write_bytes }
 import ./scene {
-  Stop, ask, elapsed, load_finished_porter, load_pale, load_stuck, restart, saved_sequences, send,
-  status, stop, target_in, with_server,
+  Stop, Timeline, ask, elapsed, expect_status, load_finished_porter, load_pale, load_stuck, outage,
+  restart, saved_sequences, send, status_field, status_lines, step_changes, stop, target_in,
+  with_server,
 }
 import ./units
 
@@ -101,7 +102,7 @@ test "a batch's readings are listed with their times, and outlast a restart" {
       "3 age=1m30s temperature=-0.5 gravity=1.0495",
     ]
     wait(25s)
-    expect status("silent") == "20s"
+    expect status_field("pale", "silent") == "20s"
   })
 }
 
@@ -162,16 +163,16 @@ test "a step's time is the same after a restart, and counts on from there" {
   with_server(() => {
     expect ask(load_pale) == "OK"
     wait(5m + 3s)  // No reading saves the clock in this time.
-    before = elapsed()
+    before = elapsed("pale")
     expect 4m + 50s <= before <= 5m + 3s
 
     stop(each(Stop.all))
     wait(day * 2)
     start([])
-    expect elapsed() == before
+    expect elapsed("pale") == before
 
     wait(1m + 3s)
-    expect elapsed() - before == 1m
+    expect elapsed("pale") - before == 1m
   })
 }
 
@@ -181,7 +182,7 @@ test "a step's time starts when its batch is loaded" {
     expect ask(load_pale) == "OK"
     wait(3s)
     expect send("READING fv1 1 17 1.05").starts_with("HOLD 1 ")
-    expect elapsed() == 3s
+    expect elapsed("pale") == 3s
   })
 }
 
@@ -191,7 +192,7 @@ test "setting the date doesn't change a step's time" {
     move_clock(each(day * 365, -day * 365))
     wait(30s)
     expect send("READING fv1 1 17 1.05").starts_with("HOLD 1 ")
-    expect elapsed() == 30s
+    expect elapsed("pale") == 30s
   })
 }
 
@@ -222,7 +223,7 @@ test "a batch goes through its schedule, with a restart between any two readings
     }
 
     // Running the saved commands again doesn't log them again.
-    expect since.log_lines().filter(line => line.contains("from=")) == [
+    expect step_changes(since) == [
       `info: step changed from="primary" to="rest" batch="pale" controller="fv1"`,
       `info: schedule finished from="rest" batch="pale" controller="fv1"`,
     ]
@@ -266,31 +267,16 @@ test "copies of one reading don't pass for stable gravity" {
     expect ask("LOAD pale fv1 0.001 18 primary,18,0s,1 rest,20,0s,1") == "OK"
     for _ in 0..5 { _ = send("READING fv1 1 18 1.030") }
 
-    expect status("state") == "waiting_for_readings" and status("step") == "1/2"
+    expect status_field("pale", "state") == "waiting_for_readings"
+      and status_field("pale", "step") == "1/2"
   })
 }
 
 // ## Conditions
 
-// Waits until the scene's clock is `time` past `began_ms`.
-fn wait_until(began_ms: Int, time: Duration) {
-  wait(time - 1ms * (checkpoint().at - began_ms), jumps: 2)
-}
-
-// Sends fv1's reading at that time.
-fn send_at(began_ms: Int, time: Duration, reading: Str) -> Text {
-  wait_until(began_ms, time)
-  send("READING fv1 {reading}")
-}
-
-fn expect_status(state: Str, ending: Str) {
-  expect status("state") == state
-  expect ask("STATUS").ends_with(ending)
-}
-
 test "an ale stays in primary until its gravity is low and steady, and then has its whole rest" {
   with_server(() => {
-    var began = checkpoint().at
+    var timeline = Timeline()
     primary = "primary,18,1d,0.5,steady=2d,below=1.015"
     expect ask("LOAD pale fv1 0.001 18 {primary} diacetyl,21,0s,1,rest=3h crash,2,1d,1") == "OK"
     expect ask("STATUS")
@@ -298,31 +284,30 @@ test "an ale stays in primary until its gravity is low and steady, and then has 
 
     // The yeast hasn't started.
     for (time, sequence) in [(1h, 1), (25h, 2), (50h, 3)] {
-      expect send_at(began, time, "{sequence} 18 1.052") == "HOLD {sequence} 18"
+      expect timeline.send_at(time, "READING fv1 {sequence} 18 1.052") == "HOLD {sequence} 18"
     }
 
-    expect_status("waiting_for_below", " below=1.0150 steady=49h0m0s/48h0m0s")
+    expect_status("pale", "waiting_for_below", " below=1.0150 steady=49h0m0s/48h0m0s")
 
     for i, gravity in ["1.0125", "1.0120", "1.0115", "1.0110"] {
-      expect send_at(began, 100h + 10h * i, "{4 + i} 18 {gravity}") == "HOLD {4 + i} 18"
+      expect timeline.send_at(100h + 10h * i, "READING fv1 {4 + i} 18 {gravity}")
+        == "HOLD {4 + i} 18"
     }
 
-    expect_status("waiting_for_steady", " steady=20h0m0s/48h0m0s")
+    expect_status("pale", "waiting_for_steady", " steady=20h0m0s/48h0m0s")
     before = ask("STATUS")
     expect send("READING fv1 7 18 1.040") == "STALE 7 18 7"
     expect ask("STATUS") == before
 
-    stop(each(Stop.all))
-    wait(day)
-    start([])
-    began = checkpoint().at - 130h.ms()
+    outage(each(Stop.all))
+    timeline.set(130h)
     expect ask("STATUS") == before
 
-    expect send_at(began, 157h, "8 18 1.011") == "HOLD 8 18"
-    expect_status("waiting_for_steady", " steady=47h0m0s/48h0m0s")
-    expect send_at(began, 159h, "9 18 1.011") == "HOLD 9 18"
+    expect timeline.send_at(157h, "READING fv1 8 18 1.011") == "HOLD 8 18"
+    expect_status("pale", "waiting_for_steady", " steady=47h0m0s/48h0m0s")
+    expect timeline.send_at(159h, "READING fv1 9 18 1.011") == "HOLD 9 18"
     expect ask("STATUS").contains(" step=2/3 name=diacetyl ")
-    expect_status("waiting_for_readings", " silent=0s rest=0s/3h0m0s")
+    expect_status("pale", "waiting_for_readings", " silent=0s rest=0s/3h0m0s")
 
     warming = [
       (160h, "19.9999", "19"),
@@ -333,29 +318,30 @@ test "an ale stays in primary until its gravity is low and steady, and then has 
       (168h, "21", "21"),
     ]
     for i, (time, temperature, target) in warming {
-      expect send_at(began, time, "{10 + i} {temperature} 1.011") == "HOLD {10 + i} {target}"
+      expect timeline.send_at(time, "READING fv1 {10 + i} {temperature} 1.011")
+        == "HOLD {10 + i} {target}"
     }
 
-    expect_status("waiting_for_rest", " rest=1h30m0s/3h0m0s")
-    expect send_at(began, 169h, "16 21 1.011") == "HOLD 16 21"
-    expect_status("waiting_for_rest", " rest=2h30m0s/3h0m0s")
-    expect send_at(began, 169h + 45m, "17 21 1.011") == "HOLD 17 21"
-    expect status("name") == "crash"
-    expect_status("waiting_for_time", " gravity=1.0110 silent=0s")
+    expect_status("pale", "waiting_for_rest", " rest=1h30m0s/3h0m0s")
+    expect timeline.send_at(169h, "READING fv1 16 21 1.011") == "HOLD 16 21"
+    expect_status("pale", "waiting_for_rest", " rest=2h30m0s/3h0m0s")
+    expect timeline.send_at(169h + 45m, "READING fv1 17 21 1.011") == "HOLD 17 21"
+    expect status_field("pale", "name") == "crash"
+    expect_status("pale", "waiting_for_time", " gravity=1.0110 silent=0s")
   })
 }
 
 test "a finished batch's two times go on following its readings" {
   with_server(() => {
-    began = checkpoint().at
+    timeline = Timeline()
     expect ask("LOAD pale fv1 0.001 18 primary,18,0s,1,rest=2m,steady=2m,below=1.02") == "OK"
     for i in 1..=4 {
-      expect send_at(began, 1m * i, "{i} 18 1.01") == "HOLD {i} 18"
+      expect timeline.send_at(1m * i, "READING fv1 {i} 18 1.01") == "HOLD {i} 18"
     }
 
-    expect_status("finished", " below=1.0200 steady=3m0s/2m0s rest=3m0s/2m0s")
-    expect send_at(began, 5m, "5 18 1.03") == "HOLD 5 18"
-    expect_status("finished", " below=1.0200 steady=0s/2m0s rest=4m0s/2m0s")
+    expect_status("pale", "finished", " below=1.0200 steady=3m0s/2m0s rest=3m0s/2m0s")
+    expect timeline.send_at(5m, "READING fv1 5 18 1.03") == "HOLD 5 18"
+    expect_status("pale", "finished", " below=1.0200 steady=0s/2m0s rest=4m0s/2m0s")
   })
 }
 
@@ -385,68 +371,61 @@ test "below waits for three readings at or under its gravity, and a finished bat
     }
 
     restart(each(Stop.all))
-    expect status("state") == "waiting_for_below" and ask("STATUS").ends_with(" below=1.0120")
+    expect status_field("stout", "state") == "waiting_for_below"
+      and ask("STATUS").ends_with(" below=1.0120")
     expect send("READING fv2 3 18 1.0120") == "HOLD 3 18"
-    expect status("state") == "finished"
+    expect status_field("stout", "state") == "finished"
     expect send("READING fv2 4 18 1.020") == "HOLD 4 18"
-    expect status("state") == "finished"
+    expect status_field("stout", "state") == "finished"
   })
 }
 
 // ## Moving on by hand
 
-// Sends a reading of a porter that has stopped at 1.017.
-fn send_porter_at(began_ms: Int, time: Duration, sequence: Int) -> Text {
-  wait_until(began_ms, time)
-  send("READING fv4 {sequence} 18 1.017")
-}
-
 test "the brewer takes a stuck porter past each kind of condition, to its finish" {
   with_server(() => {
-    var began = checkpoint().at
+    var timeline = Timeline()
     since = checkpoint()
     steps = "primary,18,1d,0.5,below=1.015 diacetyl,21,0s,1,rest=3h crash,2,1d,1,steady=2d"
     expect ask("LOAD porter fv4 0.001 18 {steps}") == "OK"
     for i in 1..=3 {
-      expect send_porter_at(began, 99h + 1h * i, i) == "HOLD {i} 18"
+      expect timeline.send_at(99h + 1h * i, "READING fv4 {i} 18 1.017") == "HOLD {i} 18"
     }
 
-    expect status("state") == "waiting_for_below"
+    expect status_field("porter", "state") == "waiting_for_below"
 
-    wait_until(began, 102h + 30m)
+    timeline.wait_until(102h + 30m)
     expect ask("NEXT porter") == "OK"
     in_diacetyl = "OK 1\nporter controller=fv4 step=2/3 name=diacetyl state=waiting_for_readings elapsed=0s minimum=0s target=18 goal=21 readings=3 temperature=18 gravity=1.0170 silent=30m0s rest=0s/3h0m0s"
     expect ask("STATUS") == in_diacetyl
-    stop(each(Stop.all))
-    wait(day)
-    start([])
-    began = checkpoint().at - (102h + 30m).ms()
+    outage(each(Stop.all))
+    timeline.set(102h + 30m)
     expect ask("STATUS") == in_diacetyl
 
     expect send("READING fv4 3 18 1.017") == "STALE 3 18 3"
     for i, target in ["18.5", "19.5", "20.5"] {
-      expect send_porter_at(began, 103h + 1h * i, 4 + i) == "HOLD {4 + i} {target}"
+      expect timeline.send_at(103h + 1h * i, "READING fv4 {4 + i} 18 1.017")
+        == "HOLD {4 + i} {target}"
     }
 
-    expect_status("waiting_for_rest", " rest=0s/3h0m0s")
+    expect_status("porter", "waiting_for_rest", " rest=0s/3h0m0s")
 
-    // The ramp starts when this NEXT arrives, which takes a few milliseconds, so call that 105h.
-    began = checkpoint().at + 5 - 105h.ms()
+    timeline.set_at_next_request(105h)  // That's when the last step's ramp starts.
     expect ask("NEXT porter") == "OK"
     expect ask("STATUS").contains(" step=3/3 name=crash state=waiting_for_time ")
     expect ask("STATUS").contains(" target=20.5 goal=2 ")
-    expect_status("waiting_for_time", " steady=0s/48h0m0s")
+    expect_status("porter", "waiting_for_time", " steady=0s/48h0m0s")
     for i, (time, target) in [(106h, "19.5"), (129h, "18.5"), (130h, "17.5")] {
-      expect send_porter_at(began, time, 7 + i) == "HOLD {7 + i} {target}"
+      expect timeline.send_at(time, "READING fv4 {7 + i} 18 1.017") == "HOLD {7 + i} {target}"
     }
 
-    expect_status("waiting_for_steady", " steady=24h0m0s/48h0m0s")
+    expect_status("porter", "waiting_for_steady", " steady=24h0m0s/48h0m0s")
 
-    wait_until(began, 130h + 30m)
+    timeline.wait_until(130h + 30m)
     expect ask("NEXT porter") == "OK"
     expect ask("STATUS").contains(" step=3/3 name=crash state=finished elapsed=25h30m0s ")
-    expect send_porter_at(began, 131h, 10) == "HOLD 10 16.5"
-    expect_status("finished", " steady=25h0m0s/48h0m0s")
+    expect timeline.send_at(131h, "READING fv4 10 18 1.017") == "HOLD 10 16.5"
+    expect_status("porter", "finished", " steady=25h0m0s/48h0m0s")
     expect saved_sequences("porter") == List.filled_by(10, i => "{i + 1}")
 
     before = ask("STATUS")
@@ -459,7 +438,7 @@ test "the brewer takes a stuck porter past each kind of condition, to its finish
     expect ask("STATUS") == before
 
     about = `batch="porter" controller="fv4" by=brewer`
-    expect since.log_lines().filter(line => line.contains("from=")) == [
+    expect step_changes(since) == [
       `info: step changed from="primary" to="diacetyl" ` + about,
       `info: step changed from="diacetyl" to="crash" ` + about,
       `info: schedule finished from="crash" ` + about,
@@ -470,7 +449,7 @@ test "the brewer takes a stuck porter past each kind of condition, to its finish
 fn expect_next_to_be_refused(reason: Str) {
   (before, since) = (ask("STATUS"), checkpoint())
   expect ask("NEXT pale") == "ERR {reason}"
-  expect ask("STATUS") == before and not since.was_logged("from=")
+  expect ask("STATUS") == before and step_changes(since).is_empty()
 }
 
 test "NEXT doesn't skip a step's minimum time, or its own three readings that agree" {
@@ -497,11 +476,11 @@ test "of the NEXTs that arrive at once, one ends a step, and only of its own bat
     load_stuck("fv1", "pale")  // A batch may have the name of another's controller.
     replies = simulate(only: [], () => tasks.map_index(3, i => ask("NEXT pale", "brewer-{i}")))
     expect replies.sorted() == ["ERR waiting_for_readings", "ERR waiting_for_readings", "OK"]
-    lines = ask("STATUS").lines()
-    expect lines[1].starts_with(
+    lines = status_lines()
+    expect lines[0].starts_with(
       "pale controller=fv1 step=2/2 name=rest state=waiting_for_readings "
     )
-    expect lines[2].starts_with(
+    expect lines[1].starts_with(
       "fv1 controller=pale step=1/2 name=primary state=waiting_for_below "
     )
   })
@@ -528,8 +507,9 @@ test "a NEXT and a reading that would each end the step only end one between the
     expect reading_reply == "HOLD 3 18"
     expect next_reply
       == if since.was_logged("by=brewer") { "OK" } else { "ERR waiting_for_readings" }
-    expect since.log_lines().count(line => line.contains("from=")) == 1
-    expect status("step") == "2/2" and status("state") == "waiting_for_readings"
+    expect step_changes(since).size == 1
+    expect status_field("pale", "step") == "2/2"
+      and status_field("pale", "state") == "waiting_for_readings"
   })
 }
 
@@ -568,7 +548,7 @@ test "a NEXT that names its step doesn't end the next one, however late it's sen
     ]
     for (arguments, reason) in refusals { expect ask("NEXT {arguments}") == "ERR {reason}" }
 
-    expect status("step") == "3/3"
+    expect status_field("wit", "step") == "3/3"
   })
 }
 
@@ -596,7 +576,8 @@ test "a NEXT that races with readings only ever ends the step that it names" {
       ),
     )
     expect replies.sorted() == ["ERR wrong_step", "ERR wrong_step", "OK"]
-    expect status("name") == "diacetyl" and status("state") == "waiting_for_rest"
+    expect status_field("wit", "name") == "diacetyl"
+      and status_field("wit", "state") == "waiting_for_rest"
   })
 }
 
@@ -609,9 +590,7 @@ test "a ramp carries on after an outage from where it was" {
     before = target_in(send("READING fv1 1 18 1.05"))
     expect 18.1 <= before <= 18.1001  // Each call takes a tenth of a second.
 
-    stop(each(Stop.all))
-    wait(day)
-    start([])
+    outage(each(Stop.all))
     wait(3m)
     expect target_in(send("READING fv1 1 18 1.05")) == before
     expect 0.05 <= target_in(send("READING fv1 2 18 1.05")) - before <= 0.0501
@@ -624,11 +603,11 @@ test "a step that lasts as long as its ramp ends at its goal, with a reading eve
     for sequence in 1..=70 {
       wait(800ms)  // Each call takes a tenth of a second.
       expect send("READING fv1 {sequence} 18 1.01").starts_with("HOLD ")
-      if status("name") != "rise" { break }
+      if status_field("pale", "name") != "rise" { break }
     }
 
-    expect status("name") == "crash"
-    expect status("target") == "18.01"
+    expect status_field("pale", "name") == "crash"
+    expect status_field("pale", "target") == "18.01"
   })
 }
 
@@ -684,7 +663,7 @@ test "loading or removing a batch leaves the others as they were" {
     }
 
     removed = each(0..3)
-    others = ask("STATUS").lines()[1..].filter(line => not line.starts_with("ale-{removed} "))
+    others = status_lines().filter(line => not line.starts_with("ale-{removed} "))
     expect ask("REMOVE ale-{removed}") == "OK"
     expect ask("STATUS") == "OK 2\n{others.join("\n")}"
 

@@ -1,6 +1,9 @@
 // Helpers for tests that run the real main on a simulated network, disk and clock.
 import time
-import server/scenarios { kill, power_loss, send_sigterm, start, udp_connect_to, write_bytes }
+import server/scenarios {
+  Checkpoint, checkpoint, day, kill, power_loss, send_sigterm, start, udp_connect_to, wait,
+  write_bytes,
+}
 import ./main
 import ./units { Celsius }
 
@@ -17,9 +20,9 @@ pub fn ask(line: Str, connection: Str = "brewer") -> Text {
 }
 
 // Sends a datagram, as a controller, and returns the reply or "". Given "", it only listens.
-pub fn send(datagram: Str, socket: Str = "controller") -> Text {
+pub fn send(datagram: Str, socket: Str = "controller", timeout: Duration = 1s) -> Text {
   udp_connect_to(socket, 8091)
-  write_bytes(socket, datagram, 1s).bytes().utf8_lossy().trim_end()
+  write_bytes(socket, datagram, timeout).bytes().utf8_lossy().trim_end()
 }
 
 // Loads a batch whose first step has had all that it needs, except gravity below 1.015.
@@ -35,15 +38,34 @@ pub fn load_finished_porter() {
   for i in 1..=6 { expect send("READING fv4 {i} 18 1.017") == "HOLD {i} 18" }
 }
 
-// Returns a field from the first batch's status.
-pub fn status(field: Str) -> Text {
-  reply = ask("STATUS")
-  reply.words().filter_map(word => word.strip_prefix("{field}=")).first()
-    else panic("no {field} in {reply}")
+// Returns a line for each batch.
+pub fn status_lines() -> List<Text> {
+  lines = ask("STATUS").lines()
+  expect lines[0] == "OK {lines.size - 1}"
+  lines[1..].map(line => "{line}")
 }
 
-pub fn elapsed() -> Duration {
-  time.parse_duration(status("elapsed")) else panic("not a duration")
+fn status_line(batch: Str) -> Text {
+  status_lines().first_where(line => line.starts_with("{batch} "))
+    else panic("no {batch} in STATUS")
+}
+
+pub fn status_field(batch: Str, field: Str) -> Text { field_in(status_line(batch), field) }
+
+pub fn expect_status(batch: Str, state: Str, ending: Str) {
+  expect status_field(batch, "state") == state
+  expect status_line(batch).ends_with(ending)
+}
+
+pub fn elapsed(batch: Str) -> Duration { duration(status_field(batch, "elapsed")) }
+
+pub fn field_in(line: Str, field: Str) -> Text {
+  line.words().filter_map(word => word.strip_prefix("{field}=")).first()
+    else panic("no {field} in {line}")
+}
+
+pub fn duration(text: Str) -> Duration {
+  time.parse_duration(text) else panic("not a duration: {text}")
 }
 
 pub fn saved_sequences(batch: Str) -> List<Text> {
@@ -65,7 +87,44 @@ pub fn restart(how: Stop) {
   start([])
 }
 
+// The server is down for a day.
+pub fn outage(how: Stop) {
+  stop(how)
+  wait(day)
+  start([])
+}
+
+// Returns the log's lines for each step change and each finish.
+pub fn step_changes(since: Checkpoint) -> List<Text> {
+  since.log_lines().filter(line => line.contains("from="))
+}
+
 pub fn target_in(reply: Str) -> Celsius {
   ["HOLD" | "STALE", _, target, ..] = reply.words().list()[..] else panic("no target in {reply}")
   Celsius.read(target) else panic("not a temperature: {target}")
+}
+
+// ## Exact times
+
+// How long a brewer's request takes to reach the server.
+const request_delay = 5ms
+
+// A stopwatch for a scene, in which every call takes some time.
+pub type Timeline { zero_ms: Int }
+
+pub fn Timeline.new() -> Timeline { Timeline { zero_ms: checkpoint().at } }
+
+pub fn Timeline.now(self) -> Duration { 1ms * (checkpoint().at - @zero_ms) }
+
+// Calls this moment `time`. That's for after an outage, which the server's clock doesn't count.
+pub fn Timeline.set(edit self, time: Duration) { @zero_ms = checkpoint().at - time.ms() }
+
+// Calls it `time` when the brewer's next request arrives.
+pub fn Timeline.set_at_next_request(edit self, time: Duration) { @set(time - request_delay) }
+
+pub fn Timeline.wait_until(self, time: Duration) { wait(time - @now(), jumps: 2) }
+
+pub fn Timeline.send_at(self, time: Duration, datagram: Str) -> Text {
+  @wait_until(time)
+  send(datagram)
 }
