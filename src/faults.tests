@@ -6,7 +6,7 @@ import server/scenarios {
   checkpoint, day, kill, power_loss, send_sigterm, set_disk_fault, start, start_build,
   udp_connect_to, wait, write_bytes,
 }
-import ./scene {
+import ./scenes/helpers {
   Timeline, ask, duration, elapsed, field_in, load_finished_porter, load_pale, load_stuck, restart,
   saved_sequences, send, status_field, status_lines, step_changes, target_in, with_server,
 }

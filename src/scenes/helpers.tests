@@ -1,11 +1,12 @@
-// Helpers for tests that run the real main on a simulated network, disk and clock.
+// Helpers for the tests in this folder. Each of those is a *scene*, which runs the real main on a
+// simulated network, disk and clock.
 import time
 import server/scenarios {
   Checkpoint, checkpoint, day, kill, power_loss, send_sigterm, start, udp_connect_to, wait,
   write_bytes,
 }
-import ./main
-import ./units { Celsius }
+import ../main
+import ../units { Celsius }
 
 const flags: List<Str> = ["--listen", "127.0.0.1:8091", "--brewer-port", "8090", "--data", "data"]
 pub const load_pale = "LOAD pale fv1 0.001 18 primary,18,2h,0.5 rise,21,1h,2"
