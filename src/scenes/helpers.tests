@@ -10,6 +10,7 @@ import ../units { Celsius }
 
 const flags: List<Str> = ["--listen", "127.0.0.1:8091", "--brewer-port", "8090", "--data", "data"]
 pub const load_pale = "LOAD pale fv1 0.001 18 primary,18,2h,0.5 rise,21,1h,2"
+pub const load_mild = "LOAD mild fv6 0.001 18 a,18,0s,1,below=1.015 b,18,0s,1,below=1.015 c,18,0s,1,below=1.015,steady=1d,rest=1d"
 
 pub fn with_server(scene: fn()) { scenarios.run(main.main, settings: flags, scene) }
 

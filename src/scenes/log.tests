@@ -3,9 +3,25 @@ import tasks
 import server/scenarios {
   checkpoint, send_sigterm, set_disk_fault, start, udp_connect_to, wait, write_bytes,
 }
-import ./helpers { ask, restart, send, status_lines, step_changes, with_server }
+import ./helpers { ask, load_mild, restart, send, status_lines, step_changes, with_server }
 
 with scenarios
+
+test "each load and removal is logged, and one that's refused isn't" {
+  with_server(() => {
+    since = checkpoint()
+    expect ask(load_mild) == "OK"
+    expect ask("LOAD gone fv7 0.001 18 p,18,1d,1") == "OK"
+    expect ask("LOAD mild fv7 0.001 18 p,18,1d,1") == "ERR name_taken"  // fv7 is in use too.
+    expect send("READING fv7 9 18 1.017") == "HOLD 9 18"
+    expect ask("REMOVE gone") == "OK"
+    expect since.log_lines().filter(line => line.contains("batch")) == [
+      `info: batch loaded batch="mild" controller="fv6"`,
+      `info: batch loaded batch="gone" controller="fv7"`,
+      `info: batch removed batch="gone" controller="fv7"`,
+    ]
+  })
+}
 
 fn changes_logged(since: scenarios.Checkpoint, batch: Str) -> Int {
   step_changes(since).count(line => line.contains(" batch=\"{batch}\" "))

@@ -2,7 +2,7 @@
 import tasks
 import server/scenarios { checkpoint, wait }
 import ./helpers {
-  Stop, Timeline, ask, expect_status, load_finished_porter, load_stuck, outage, restart,
+  Stop, Timeline, ask, expect_status, load_finished_porter, load_mild, load_stuck, outage, restart,
   saved_sequences, send, status_field, status_lines, step_changes, with_server,
 }
 
@@ -175,6 +175,25 @@ test "a NEXT that names its step doesn't end the next one, however late it's sen
     for (arguments, reason) in refusals { expect ask("NEXT {arguments}") == "ERR {reason}" }
 
     expect status_field("wit", "step") == "3/3"
+  })
+}
+
+test "a plain NEXT and one that names its step both stand after a kill" {
+  with_server(() => {
+    since = checkpoint()
+    expect ask(load_mild) == "OK"
+    for i in 1..=3 { expect send("READING fv6 {i} 18 1.017") == "HOLD {i} 18" }
+
+    expect ask("NEXT mild") == "OK"
+    for i in 4..=6 { expect send("READING fv6 {i} 18 1.017") == "HOLD {i} 18" }
+
+    expect ask("NEXT mild 02") == "OK"
+    restart(:kill)
+    expect ask("STATUS").contains(" step=3/3 name=c state=waiting_for_readings ")
+    expect step_changes(since) == [
+      `info: step changed from="a" to="b" batch="mild" controller="fv6" by=brewer`,
+      `info: step changed from="b" to="c" batch="mild" controller="fv6" by=brewer`,
+    ]
   })
 }
 

@@ -1,7 +1,7 @@
 // Which readings are accepted, and what's kept of them.
 import tasks
 import server/scenarios { checkpoint, wait }
-import ./helpers { Stop, ask, load_pale, restart, send, status_field, with_server }
+import ./helpers { Stop, ask, load_mild, load_pale, restart, send, status_field, with_server }
 
 with scenarios
 
@@ -74,6 +74,19 @@ test "a reading with no batch or a broken probe is logged, and doesn't use up it
     expect send("READING fv1 9 17 0") == "ERR bad_gravity"
     expect since.was_logged(`reading rejected batch="pale" controller="fv1" reason="bad_gravity"`)
     expect send("READING fv1 9 17 1.05") == "HOLD 9 18"
+  })
+}
+
+test "a reading gets the error of its leftmost bad number, whether or not it has a batch" {
+  with_server(() => {
+    expect ask(load_mild) == "OK"
+    expect send("READING fv6 x 999 0") == "ERR bad_sequence"
+    expect send("READING fv6 1 999 0") == "ERR bad_temperature"
+
+    since = checkpoint()
+    expect send("READING fv7 1 18 0") == "ERR bad_gravity"
+    expect since.log_lines() == [`warn: reading rejected controller="fv7" reason="bad_gravity"`]
+    expect status_field("mild", "readings") == "0"
   })
 }
 
