@@ -19,6 +19,10 @@ import ./units { Name, StepNumber, Uptime }
 const tick_interval = 10s
 
 // Each command carries its time, so that running it again has the same result.
+//
+// Careful: data folders hold these, by each case's name and the position of its values. So a case
+// can't be renamed, dropped or given another value. That's why NEXT is saved in two shapes:
+// `end_step` came first, and has no room for a step. Merging them would break saved folders.
 pub type Command =
   | load(batch: Name, controller: Name, schedule: Schedule, at: Uptime)
   | remove(batch: Name)
@@ -28,6 +32,27 @@ pub type Command =
   | end_named_step(batch: Name, step: StepNumber, at: Uptime)
 
 pub Command is Bytes
+
+// A NEXT, whichever shape it's saved in.
+data Next { batch: Name, step: StepNumber?, at: Uptime }
+
+spec fn as_next(command: Command) -> Next? {
+  match command {
+    :end_step(batch, at) => Next { batch, step: none, at }
+    :end_named_step(batch, step, at) => Next { batch, step, at }
+    else => none
+  }
+}
+
+fn Command.next(batch: Name, step: StepNumber?, at: Uptime) -> Command {
+  claim as_next(result) == Next { batch, step, at }
+
+  if step is some(number) { :end_named_step(batch, number, at) } else { :end_step(batch, at) }
+}
+
+fn Command.named_step(self) -> StepNumber? {
+  if self is :end_named_step(_, step, _) { step } else { none }
+}
 
 pub type Answer = done | removed(controller: Name) | recorded(Receipt) | step_ended(StepEnd)
 pub type Denial = refused(Refusal) | rejected(Rejection) | nothing_to_time
@@ -66,12 +91,7 @@ pub fn run(folder: Path, serve: concurrent fn(RunClock) fails error.Error) {
 }
 
 // When memory is short, time still passes, and the brewer can still make room or end a step.
-fn may_grow(command: Command) -> Bool {
-  match command {
-    :load(_, _, _, _) | :record(_, _, _) => true
-    :remove(_) | :tick(_) | :end_step(_, _) | :end_named_step(_, _, _) => false
-  }
-}
+fn may_grow(command: Command) -> Bool { command is :load(_, _, _, _) | :record(_, _, _) }
 
 fn keep_time(clock: RunClock) {
   while tasks.sleep(tick_interval) is :woke {
@@ -89,7 +109,7 @@ fn precheck(cellar: Cellar, command: Command) fails Denial {
   claim succeeds == match command {
     :record(controller, reading, _) => is_fresh(cellar, controller, reading.sequence)
     :tick(_) => cellar.batches.size > 0
-    :load(_, _, _, _) | :remove(_) | :end_step(_, _) | :end_named_step(_, _, _) => true
+    else => true
   }
 
   claim if command is :record(controller, _, _) and fails denial {
@@ -101,7 +121,7 @@ fn precheck(cellar: Cellar, command: Command) fails Denial {
       fail :rejected(e)
     }
     :tick(_) => if cellar.batches.is_empty() { fail :nothing_to_time }
-    :load(_, _, _, _) | :remove(_) | :end_step(_, _) | :end_named_step(_, _, _) => {}
+    else => {}
   }
 }
 
@@ -112,6 +132,10 @@ spec fn is_no_further_back(before: Batch, then: Uptime, after: Batch, now: Uptim
     and (after.is_finished or not before.is_finished)
     and after.step_index >= before.step_index
     and if after.step_index == before.step_index { after.elapsed(now) >= before.elapsed(then) }
+}
+
+spec fn is_reading_from(command: Command, controller: Name) -> Bool {
+  command is :record(sender, _, _) and sender == controller
 }
 
 fn execute(edit cellar: Cellar, command: Command) -> Answer fails Denial {
@@ -142,17 +166,11 @@ fn execute(edit cellar: Cellar, command: Command) -> Answer fails Denial {
       }
   }
 
-  claim if command is :end_step(name, at) {
-    succeeds == can_end_step(old cellar, name, none, at)
+  claim if as_next(command) is some(next) {
+    succeeds == can_end_step(old cellar, next.batch, next.step, next.at)
       and if succeeds {
-        result is :step_ended(ended) and was_moved_on(old cellar, cellar, name, at, ended)
-      }
-  }
-
-  claim if command is :end_named_step(name, step, at) {
-    succeeds == can_end_step(old cellar, name, step, at)
-      and if succeeds {
-        result is :step_ended(ended) and was_moved_on(old cellar, cellar, name, at, ended)
+        result is :step_ended(ended)
+          and was_moved_on(old cellar, cellar, next.batch, next.at, ended)
       }
   }
 
@@ -172,16 +190,12 @@ fn execute(edit cellar: Cellar, command: Command) -> Answer fails Denial {
       steps_done(after) == steps_done(before) + 1
         and before.elapsed(cellar.now) >= before.step().minimum_time
         and last_three_agree(after)
-        and match command {
-          :record(sender, _, _) => sender == controller
-          :end_step(name, _) | :end_named_step(name, _, _) => name == before.name
-          else => false
-        }
+        and (is_reading_from(command, controller) or as_next(command)?.batch == before.name)
     }
   }
 
   // A NEXT that names a step ends no other, wherever the batches have got to when it arrives.
-  claim if command is :end_named_step(_, named, _) {
+  claim if as_next(command) is some(next) and next.step is some(named) {
     every controller, before in (old cellar).batches {
       cellar.batches.get(controller) is some(after)
         and (identical(after, before)
@@ -193,13 +207,11 @@ fn execute(edit cellar: Cellar, command: Command) -> Answer fails Denial {
   // except that a step which the brewer starts has a new ramp, from the same target.
   claim every controller, before in (old cellar).batches {
     if cellar.batches.get(controller) is some(after) and after.ramp != before.ramp {
-      succeeds and match command {
-        :record(sender, _, _) => sender == controller
-        :end_step(name, _) | :end_named_step(name, _, _) => name == before.name
-          and after.step_index == before.step_index + 1
-          and after.target() == before.target()
-        else => false
-      }
+      succeeds
+        and (is_reading_from(command, controller)
+          or (as_next(command)?.batch == before.name
+            and after.step_index == before.step_index + 1
+            and after.target() == before.target()))
     }
   }
 
@@ -215,10 +227,8 @@ fn execute(edit cellar: Cellar, command: Command) -> Answer fails Denial {
       cellar.tick(at)
       :done
     }
-    :end_step(batch, at) =>
-      :step_ended(cellar.end_step(batch, none, at) catch e { fail :refused(e) })
-    :end_named_step(batch, step, at) =>
-      :step_ended(cellar.end_step(batch, step, at) catch e { fail :refused(e) })
+    :end_step(batch, at) | :end_named_step(batch, _, at) =>
+      :step_ended(cellar.end_step(batch, command.named_step(), at) catch e { fail :refused(e) })
   }
 }
 
@@ -276,12 +286,7 @@ pub fn remove(batch: Name) -> Name {
 }
 
 pub fn end_step(batch: Name, step: StepNumber?, at: Uptime) -> StepEnd {
-  command: Command = match step {
-    none => :end_step(batch, at)
-    some(number) => :end_named_step(batch, number, at)
-  }
-
-  :step_ended(ended) = execute_for_brewer(command) else wrong_result()
+  :step_ended(ended) = execute_for_brewer(Command.next(batch, step, at)) else wrong_result()
   ended
 }
 
