@@ -54,6 +54,11 @@ pub proof fn row_reads_back(row: Row) {
   claim bytes.is_copy(bytes.try_decode<Row>(bytes.encode(row)), row)
 }
 
+// Earlier builds saved a snapshot whole, and those are still read.
+pub proof fn whole_snapshot_reads_back(cellar: Cellar) {
+  claim bytes.is_copy(bytes.try_decode<Cellar>(bytes.encode(cellar)), cellar)
+}
+
 // Every row is taken, and they give the same entries in the same order, since `rebuilt` does.
 pub fn restored_from_rows(saved: Cellar) -> Cellar {
   claim same as rebuilt
