@@ -38,19 +38,6 @@ pub fn precheck(cellar: Cellar, command: Command) fails Denial {
   }
 }
 
-spec fn is_no_further_back(before: Batch, then: Uptime, after: Batch, now: Uptime) -> Bool {
-  after.name == before.name
-    and after.schedule == before.schedule
-    and after.readings.size >= before.readings.size
-    and (after.is_finished or not before.is_finished)
-    and after.step_index >= before.step_index
-    and if after.step_index == before.step_index { after.elapsed(now) >= before.elapsed(then) }
-}
-
-spec fn is_reading_from(command: Command, controller: Name) -> Bool {
-  command is :record(sender, _, _) and sender == controller
-}
-
 pub fn execute(edit cellar: Cellar, command: Command) -> Answer fails Denial {
   claim never panics
   claim never uses Cellar.restore
@@ -89,44 +76,11 @@ pub fn execute(edit cellar: Cellar, command: Command) -> Answer fails Denial {
 
   claim if command is :tick(at) { succeeds and cellar.now == max((old cellar).now, at) }
 
-  // Whatever the command is, no batch is lost or set back, unless the brewer removes it by name.
-  claim every controller, before in (old cellar).batches {
-    command == :remove(before.name)
-      or (cellar.batches.get(controller) is some(after)
-        and is_no_further_back(before, (old cellar).now, after, cellar.now))
-  }
-
-  // Nor is any batch hurried. It leaves one step at most, never before its minimum time or while
-  // gravity is moving, and only for its own controller's reading or when the brewer names it.
-  claim every controller, before in (old cellar).batches {
-    if cellar.batches.get(controller) is some(after) and steps_done(after) != steps_done(before) {
-      steps_done(after) == steps_done(before) + 1
-        and before.elapsed(cellar.now) >= before.step().minimum_time
-        and last_three_agree(after)
-        and (is_reading_from(command, controller) or as_next(command)?.batch == before.name)
-    }
-  }
-
-  // A NEXT that names a step ends no other, wherever the batches have got to when it arrives.
-  claim if as_next(command) is some(next) and next.step is some(named) {
-    every controller, before in (old cellar).batches {
-      cellar.batches.get(controller) is some(after)
-        and (identical(after, before)
-          or (steps_done(before), steps_done(after)) == (named - 1, named))
-    }
-  }
-
-  // Only an accepted reading from its own controller moves a batch's target, or uses up ramp time,
-  // except that a step which the brewer starts has a new ramp, from the same target.
-  claim every controller, before in (old cellar).batches {
-    if cellar.batches.get(controller) is some(after) and after.ramp != before.ramp {
-      succeeds
-        and (is_reading_from(command, controller)
-          or (as_next(command)?.batch == before.name
-            and after.step_index == before.step_index + 1
-            and after.target() == before.target()))
-    }
-  }
+  // And whatever the command is, it does none of these harms.
+  claim sets_no_batch_back(old cellar, cellar, command)
+  claim hurries_no_batch(old cellar, cellar, command)
+  claim ends_no_step_but_the_named(old cellar, cellar, command)
+  claim moves_no_target_unasked(old cellar, cellar, command)
 
   match command {
     :load(batch, controller, schedule, at) => {
@@ -143,4 +97,65 @@ pub fn execute(edit cellar: Cellar, command: Command) -> Answer fails Denial {
     :end_step(batch, at) | :end_named_step(batch, _, at) =>
       :step_ended(cellar.end_step(batch, command.named_step(), at) catch e { fail :refused(e) })
   }
+}
+
+// ## The harms that no command may do, for proofs
+
+// No batch is lost or set back, unless the brewer removes it by name.
+spec fn sets_no_batch_back(earlier: Cellar, later: Cellar, command: Command) -> Bool {
+  every controller, before in earlier.batches {
+    command == :remove(before.name)
+      or (later.batches.get(controller) is some(after)
+        and is_no_further_back(before, earlier.now, after, later.now))
+  }
+}
+
+spec fn is_no_further_back(before: Batch, then: Uptime, after: Batch, now: Uptime) -> Bool {
+  after.name == before.name
+    and after.schedule == before.schedule
+    and after.readings.size >= before.readings.size
+    and (after.is_finished or not before.is_finished)
+    and after.step_index >= before.step_index
+    and if after.step_index == before.step_index { after.elapsed(now) >= before.elapsed(then) }
+}
+
+// A batch leaves one step at most, never before its minimum time or while gravity is moving, and
+// only for its own controller's reading or when the brewer names it.
+spec fn hurries_no_batch(earlier: Cellar, later: Cellar, command: Command) -> Bool {
+  every controller, before in earlier.batches {
+    if later.batches.get(controller) is some(after) and steps_done(after) != steps_done(before) {
+      steps_done(after) == steps_done(before) + 1
+        and before.elapsed(later.now) >= before.step().minimum_time
+        and last_three_agree(after)
+        and (is_reading_from(command, controller) or as_next(command)?.batch == before.name)
+    }
+  }
+}
+
+// A NEXT that names a step ends no other, wherever the batches have got to when it arrives.
+spec fn ends_no_step_but_the_named(earlier: Cellar, later: Cellar, command: Command) -> Bool {
+  if as_next(command) is some(next) and next.step is some(named) {
+    every controller, before in earlier.batches {
+      later.batches.get(controller) is some(after)
+        and (identical(after, before)
+          or (steps_done(before), steps_done(after)) == (named - 1, named))
+    }
+  }
+}
+
+// Only a reading from its own controller moves a batch's target, or uses up ramp time, except that
+// a step which the brewer starts has a new ramp, from the same target.
+spec fn moves_no_target_unasked(earlier: Cellar, later: Cellar, command: Command) -> Bool {
+  every controller, before in earlier.batches {
+    if later.batches.get(controller) is some(after) and after.ramp != before.ramp {
+      is_reading_from(command, controller)
+        or (as_next(command)?.batch == before.name
+          and after.step_index == before.step_index + 1
+          and after.target() == before.target())
+    }
+  }
+}
+
+spec fn is_reading_from(command: Command, controller: Name) -> Bool {
+  command is :record(sender, _, _) and sender == controller
 }
