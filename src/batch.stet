@@ -252,7 +252,9 @@ fn Batch.advance(edit self, now: Uptime) -> Progress {
   :advanced(from, @step().name)
 }
 
-// ## Snapshots
+// ## For snapshot.stet
+// Only this module can build or change a Batch, so a snapshot takes one apart and puts it back
+// together through these.
 
 pub spec fn same_apart_from_readings(a: Batch, b: Batch) -> Bool {
   a.name == b.name

@@ -40,10 +40,12 @@ pub type Cellar {
   }
 
   // Once a snapshot is restored, only a reading changes a controller's last number.
-  claim every method except [record, restore] { identical(@last_accepted, old @last_accepted) }
+  claim every method except [record, restore_last_accepted] {
+    identical(@last_accepted, old @last_accepted)
+  }
 
   // And only a reading, or the brewer's ending of its step, changes a batch.
-  claim every method except [record, end_step, restore] {
+  claim every method except [record, end_step, restore_older_readings] {
     every controller, before in old @batches {
       if @batches.get(controller) is some(after) { identical(after, before) }
     }
@@ -278,35 +280,25 @@ pub fn Cellar.record(edit self, controller: Name, reading: Reading, at: Uptime) 
   Receipt { batch: batch.name, target: batch.target(), progress }
 }
 
-// ## Snapshots
+// ## For snapshot.stet
+// Only this module can write a Cellar's fields, so a snapshot's rows are put back through these.
+// Each returns false if what it's given doesn't fit what's there already.
 
-// A part of a Cellar. A batch's row has only its latest readings, and the others follow it.
-pub type Row =
-  | now(Uptime)
-  | last_accepted(controller: Name, sequence: Sequence)
-  | batch(controller: Name, batch: Batch)
-  | older_readings(controller: Name, entries: List<Entry>)
+pub fn Cellar.restore_last_accepted(edit self, controller: Name, sequence: Sequence) -> Bool {
+  if @last_accepted.has(controller) { return false }
+  @last_accepted[controller] = sequence
+  true
+}
 
-pub Row is Bytes
+pub fn Cellar.restore_batch(edit self, controller: Name, batch: Batch) -> Bool {
+  if @batches.has(controller) or @controller_of(batch.name) is not none { return false }
+  if batch.ramp.since > @now { return false }
+  @batches[controller] = batch
+  true
+}
 
-// Returns false if the row doesn't fit those before it.
-pub fn Cellar.restore(edit self, row: Row) -> Bool {
-  match row {
-    :now(now) => @tick(now)
-    :last_accepted(controller, sequence) => {
-      if @last_accepted.has(controller) { return false }
-      @last_accepted[controller] = sequence
-    }
-    :batch(controller, batch) => {
-      if @batches.has(controller) or @controller_of(batch.name) is not none { return false }
-      if batch.ramp.since > @now { return false }
-      @batches[controller] = batch
-    }
-    :older_readings(controller, entries) => {
-      edit batch = @batches.get(controller) else return false
-      batch.put_back(entries)
-    }
-  }
-
+pub fn Cellar.restore_older_readings(edit self, controller: Name, entries: [Entry]) -> Bool {
+  edit batch = @batches.get(controller) else return false
+  batch.put_back(entries)
   true
 }

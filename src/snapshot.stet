@@ -1,12 +1,21 @@
 // Saves the Cellar as small rows, so that a snapshot needs little memory beyond the Cellar's own.
-import bytes
+import bytes { Bytes }
 import server/state_machine
-import ./batch { Batch, same_apart_from_readings }
-import ./cellar { Cellar, Row, has_batch }
-import ./units { Name }
+import ./batch { Batch, Entry, same_apart_from_readings }
+import ./cellar { Cellar, has_batch }
+import ./units { Name, Sequence, Uptime }
 
 // That's some 20 KB.
 const readings_per_row = 1_000
+
+// A part of a Cellar. A batch's row has only its latest readings, and the others follow it.
+pub type Row =
+  | now(Uptime)
+  | last_accepted(controller: Name, sequence: Sequence)
+  | batch(controller: Name, batch: Batch)
+  | older_readings(controller: Name, entries: List<Entry>)
+
+pub Row is Bytes
 
 pub data State { cellar: Cellar }
 
@@ -19,7 +28,7 @@ pub State is state_machine.InRows {
 
   fn restore(edit self, row: Row) { take_row(edit @cellar, row) }
 
-  // Earlier builds saved the Cellar whole.
+  // Earlier builds saved the Cellar whole, and not in rows.
   fn restore_whole(edit self, saved: [u8]) -> Bool {
     @cellar = bytes.try_decode<Cellar>(saved) else return false
     true
@@ -27,7 +36,23 @@ pub State is state_machine.InRows {
 }
 
 fn take_row(edit cellar: Cellar, row: Row) {
-  if not cellar.restore(row) { panic("a snapshot's row doesn't fit those before it") }
+  if not try_row(edit cellar, row) { panic("a snapshot's row doesn't fit those before it") }
+}
+
+// Returns false if the row doesn't fit those before it. It's inline for the proofs below to see
+// into.
+inline fn try_row(edit cellar: Cellar, row: Row) -> Bool {
+  claim never panics
+
+  match row {
+    :now(now) => {
+      cellar.tick(now)
+      true
+    }
+    :last_accepted(controller, sequence) => cellar.restore_last_accepted(controller, sequence)
+    :batch(controller, batch) => cellar.restore_batch(controller, batch)
+    :older_readings(controller, entries) => cellar.restore_older_readings(controller, entries)
+  }
 }
 
 fn save_cellar(cellar: Cellar, save: fn(take Row)) {
@@ -48,18 +73,20 @@ fn save_batch(controller: Name, batch: Batch, save: fn(take Row)) {
   }
 }
 
-// ## Why the rows give the same Cellar
+// ## Why a snapshot gives back the same Cellar
+// The server calls nothing from here on. It's all here to be proved, so don't remove it as unused.
 
 pub proof fn row_reads_back(row: Row) {
   claim bytes.is_copy(bytes.try_decode<Row>(bytes.encode(row)), row)
 }
 
-// Earlier builds saved a snapshot whole, and those are still read.
+// This is about the snapshots of earlier builds, which `restore_whole` reads.
 pub proof fn whole_snapshot_reads_back(cellar: Cellar) {
   claim bytes.is_copy(bytes.try_decode<Cellar>(bytes.encode(cellar)), cellar)
 }
 
-// Every row is taken, and they give the same entries in the same order, since `rebuilt` does.
+// Saves and restores a Cellar with the real code, only so that this can be claimed of it: every row
+// is taken, and they give the same entries in the same order, since `rebuilt` does.
 pub fn restored_from_rows(saved: Cellar) -> Cellar {
   claim same as rebuilt
 

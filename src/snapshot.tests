@@ -52,6 +52,6 @@ test "a row that doesn't fit those before it is refused" {
   ]
   for row in rows {
     var restored = copy cellar
-    expect not restored.restore(row) and restored == cellar
+    expect not try_row(edit restored, row) and restored == cellar
   }
 }

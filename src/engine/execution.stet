@@ -40,7 +40,9 @@ pub fn precheck(cellar: Cellar, command: Command) fails Denial {
 
 pub fn execute(edit cellar: Cellar, command: Command) -> Answer fails Denial {
   claim never panics
-  claim never uses Cellar.restore
+  claim never uses Cellar.restore_last_accepted
+  claim never uses Cellar.restore_batch
+  claim never uses Cellar.restore_older_readings
   claim if fails { identical(cellar, old cellar) }
 
   // Each command is carried out if it's allowed, with its own arguments and time.
