@@ -1,4 +1,4 @@
-import ./report
+import ./status
 import ./units { Tolerance }
 
 fn pale_ale(tolerance: Tolerance = 0.002) -> Batch {
@@ -81,7 +81,7 @@ test "readings that are no longer kept still count toward the steady time" {
     _ = batch.accept(Reading { sequence, temperature: 10, gravity: 1.01 }, 1s * sequence)
   }
 
-  line = report.status_line(batch, "fv3", 48h)
+  line = status.batch_line(batch, "fv3", 48h)
   expect line.contains(" state=waiting_for_steady ") and line.contains(" readings=100000 ")
   expect line.ends_with(" steady=47h59m59s/48h0m0s")
   expect batch.accept(Reading { sequence: 172_801, temperature: 10, gravity: 1.01 }, 48h + 1s)

@@ -66,7 +66,7 @@ fn respond(edit connection: listener.Connection, request: Request, clock: RunClo
       report.log_progress(batch, ended.controller, ended.progress, by: "brewer")
       "OK\n"
     }
-    :status => listing(status.lines(), line => line)
+    :status => listing(status.reply_lines(), line => line)
     :readings(batch) => {
       // The engine's copy counts against the whole server, which stalls if a few of them fill it.
       connection.reserve_memory(engine.reading_count(batch) * memory_per_reading)

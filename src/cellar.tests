@@ -2,8 +2,8 @@
 // none of the real code. It counts in seconds and in ten-thousandths, and has one batch to a tank.
 import random
 import time
-import ./report
 import ./schedule { Step }
+import ./status
 
 type Tank = left | right
 
@@ -285,7 +285,7 @@ fn expect_same(tank: Tank, batch: Batch, now: Uptime, model: ModelBatch) {
   expect batch.elapsed(now) == 1s * model.elapsed
   expect batch.target().units == model.target
   expect batch.readings.map(entry => entry.reading.gravity.units) == model.gravities
-  expect report.status_line(batch, tank.name, now) == model.status_line(tank)
+  expect status.batch_line(batch, tank.name, now) == model.status_line(tank)
 }
 
 test "the cellar agrees with the model" (actions: List<Action>) {

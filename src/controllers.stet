@@ -9,7 +9,7 @@ import ./engine
 import ./packet
 import ./report
 import ./run_clock { RunClock }
-import ./status { Saving }
+import ./saving { Saving }
 import ./units { Name, format_celsius }
 
 // Any more wait in the socket's buffer, and are dropped when that's full.

@@ -12,8 +12,9 @@ import server/state_machine
 import ./brewer
 import ./controllers
 import ./engine { Engine }
+import ./last_status { LastStatus, StatusCopy }
 import ./run_clock { RunClock }
-import ./status { Board, Saving }
+import ./saving { FailureFlag, Saving }
 
 data Options is cli.Cli {
   listen: net.Address,    // the UDP address where controllers send their readings
@@ -46,10 +47,10 @@ fn serve(options: Options, clock: RunClock) {
 fn main() {
   system.private_file_modes()
   options = cli.read<Options>("ferment")
-  with Engine = state_machine.new(), Saving = Board() {
+  with Engine = state_machine.new(), Saving = FailureFlag(), LastStatus = StatusCopy() {
     engine.run(
       options.data.path(),
-      clock => tasks.cancel_when(() => serve(options, clock), status.follow_changes),
+      clock => tasks.cancel_when(() => serve(options, clock), last_status.follow_changes),
     )
   }
 }

@@ -1,48 +1,62 @@
-// Answers STATUS, and tells the brewer there when readings aren't being saved.
-import server/state_machine
-import ./engine
+// All that STATUS says.
+import ./batch { Batch, Wait }
+import ./cellar { Cellar }
+import ./last_status { LastStatus }
+import ./report { measurements }
+import ./saving { Saving }
+import ./units { Name, Uptime, format_celsius, format_time }
 
-// This is only in memory, since it's needed when the disk doesn't work.
-pub type Board {
-  has_failed: Bool = false,      // Whether a reading has got RETRY, and none has got HOLD since.
-  saved_lines: List<Text> = [],  // The latest that the engine has given.
-}
-
-pub shared port Saving = Board { note_retry, note_hold, is_failing, keep_lines, kept_lines }
-
-pub fn Board.new() -> Board { Board {} }
-
-pub fn Board.note_retry(edit self) { @has_failed = true }
-
-pub fn Board.note_hold(edit self) { @has_failed = false }
-
-fn Board.is_failing(self) -> Bool { @has_failed }
-
-fn Board.keep_lines(edit self, take lines: List<Text>) { @saved_lines = lines }
-
-fn Board.kept_lines(self) -> List<Text> { @saved_lines }
-
-// Returns a line for each batch.
-pub fn lines() -> List<Text> {
-  refresh() catch e {
+// Returns a line for each batch. While readings aren't being saved, each line says so, and the last
+// known lines will do if the engine can't answer.
+pub fn reply_lines() -> List<Text> {
+  lines = last_status.fetch() catch e {
     if not Saving.is_failing() { fail e }
+    LastStatus.lines()
   }
 
-  saved = Saving.kept_lines()
-  if Saving.is_failing() { saved.map(line => "{line} saving=failed") } else { saved }
+  if Saving.is_failing() { lines.map(line => "{line} saving=failed") } else { lines }
 }
 
-// The engine answers no query while it holds a change that the disk won't sync, which is when the
-// brewer most needs an answer. So this fetches the lines after each change, until it's canceled.
-pub fn follow_changes() {
-  loop {
-    end = state_machine.on_change().watch(watch => {
-      refresh() catch _ {}  // The lines from before the failure are the ones to keep.
-      watch.wait()
-    })
+// The engine calls this to answer the query, since only it can read the Cellar.
+pub fn batch_lines(cellar: Cellar) -> List<Text> {
+  cellar.batches.map((controller, batch) => batch_line(batch, controller, cellar.now))
+}
 
-    if end is not :woke { return }
+pub fn batch_line(batch: Batch, controller: Name, now: Uptime) -> Text {
+  step = batch.step()
+  var fields: List<Text> = [
+    "{batch.name} controller={controller}",
+    "step={batch.step_number()}/{batch.schedule.steps.size} name={step.name}",
+    "state={describe(batch.waiting_for(now))}",
+    "elapsed={format_time(batch.elapsed(now))} minimum={format_time(step.minimum_time)}",
+    "target={format_celsius(batch.target())} goal={format_celsius(step.target)}",
+    "readings={batch.readings.size}",
+  ]
+  if batch.readings.last() is some(latest) {
+    fields.push(measurements(latest.reading))
+    fields.push("silent={format_time(batch.age(now) - latest.age)}")
   }
+
+  if step.below is some(limit) { fields.push("below={limit}") }
+  if step.steady is some(needed) {
+    fields.push("steady={format_pair(batch.steady.time, needed)}")
+  }
+
+  if step.rest is some(needed) { fields.push("rest={format_pair(batch.rest.time, needed)}") }
+
+  fields.join(" ")
 }
 
-fn refresh() { Saving.keep_lines(engine.status()) }
+table describe(wait: Wait) -> Str {
+  :time                 => "waiting_for_time"
+  :readings or :nothing => "waiting_for_readings"  // It takes a reading to move on.
+  :gravity              => "waiting_for_gravity"
+  :below                => "waiting_for_below"
+  :steady               => "waiting_for_steady"
+  :rest                 => "waiting_for_rest"
+  :brewer               => "finished"
+}
+
+fn format_pair(so_far: Duration, needed: Duration) -> Text {
+  "{format_time(so_far)}/{format_time(needed)}"
+}

@@ -1,4 +1,5 @@
 // Names and quantities. Each one's range is part of its type, so it's checked where it comes in.
+import time
 
 pub type Name = Text where is_name(it)
 
@@ -29,3 +30,5 @@ pub fn parse_temperature(text: Str) -> Temperature? { Temperature.of(try Celsius
 pub fn parse_gravity(text: Str) -> Gravity? { Gravity.of(try SpecificGravity.read(text)) }
 
 pub fn format_celsius(degrees: Celsius) -> Text { degrees.text().without_trailing_zeros() }
+
+pub fn format_time(length: Duration) -> Text { time.format_duration(length.round_down(1s)) }

@@ -44,9 +44,8 @@ fn saved_time() -> Uptime {
   now
 }
 
-// Returns a line for each batch.
-pub fn status() -> List<Text> {
-  :status(lines) = state_machine.look_up(Engine, :status) else wrong_result()
+pub fn status_lines() -> List<Text> {
+  :status_lines(lines) = state_machine.look_up(Engine, :status_lines) else wrong_result()
   lines
 }
 
