@@ -212,11 +212,11 @@ fn Batch.remember(edit self, reading: Reading, now: Uptime) {
   }
 }
 
-pub type Wait = brewer | time | readings | gravity | below | steady | rest | nothing
+pub type Wait = finished | time | readings | gravity | below | steady | rest | nothing
 
-// What keeps the batch at its step.
+// The first thing that keeps the batch at its step.
 pub fn Batch.waiting_for(self, now: Uptime) -> Wait {
-  if @is_finished { return :brewer }
+  if @is_finished { return :finished }
   if @elapsed(now) < @step().minimum_time { return :time }
   [a, b, c] = @step_gravities[..] else return :readings
   highest = max(a, max(b, c))

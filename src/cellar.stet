@@ -4,7 +4,7 @@ must not panic
 
 import bytes { Bytes }
 import ./batch {
-  Batch, Entry, Progress, Reading, describes, ended_step, is_new, may_end_step, took_reading,
+  Batch, Entry, Progress, Reading, Wait, describes, ended_step, is_new, may_end_step, took_reading,
 }
 import ./schedule { Schedule }
 import ./units { Name, Sequence, StepNumber, Temperature, Uptime }
@@ -238,20 +238,22 @@ pub fn Cellar.end_step(edit self, name: Name, step: StepNumber?, at: Uptime) -> 
 
   controller = @controller_of(name) else fail :no_such_batch
   batch = @batches[controller]
-  if step is some(number) and number != batch.step_number() and not batch.is_finished {
-    fail :wrong_step
-  }
-
-  match batch.waiting_for(max(@now, at)) {  // A refusal mustn't move the clock.
-    :brewer => fail :finished
-    :time => fail :waiting_for_time
-    :readings => fail :waiting_for_readings
-    :gravity => fail :waiting_for_gravity
-    :below | :steady | :rest | :nothing => {}
-  }
-
+  is_at_step = step is none or step == batch.step_number()
+  wait = batch.waiting_for(max(@now, at))  // A refusal mustn't move the clock.
+  if refusal_to_end_step(wait, is_at_step) is some(refusal) { fail refusal }
   @tick(at)
   StepEnd { controller, progress: @batches[controller].end_step(@now) }
+}
+
+// The first row that matches wins. `finished` comes first because no other step number would help.
+// `wrong_step` comes next because the rest are about a step that the brewer didn't mean.
+table refusal_to_end_step(wait: Wait, is_at_step: Bool) -> Refusal? {
+  :finished                              | _     => :finished
+  _                                      | false => :wrong_step
+  :time                                  | true  => :waiting_for_time
+  :readings                              | true  => :waiting_for_readings
+  :gravity                               | true  => :waiting_for_gravity
+  :below or :steady or :rest or :nothing | true  => none
 }
 
 pub fn Cellar.check_reading(self, controller: Name, sequence: Sequence) fails Rejection {

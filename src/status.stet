@@ -54,7 +54,7 @@ table describe(wait: Wait) -> Str {
   :below                => "waiting_for_below"
   :steady               => "waiting_for_steady"
   :rest                 => "waiting_for_rest"
-  :brewer               => "finished"
+  :finished             => "finished"
 }
 
 fn format_pair(so_far: Duration, needed: Duration) -> Text {
