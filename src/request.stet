@@ -4,7 +4,7 @@ must not panic
 import time
 import ./schedule { Schedule, Step }
 import ./units {
-  MinimumTime, Name, RampRate, SpecificGravity, StepNumber, Tolerance, parse_gravity,
+  Name, RampRate, RequiredTime, SpecificGravity, StepNumber, Tolerance, parse_gravity,
   parse_temperature,
 }
 
@@ -76,15 +76,15 @@ fn parse_step(word: Str) -> Step fails Mistake {
   var step = Step {
     name: parse_name(name),
     target: parse_temperature(target) else fail :bad_temperature,
-    minimum_time: parse_minimum_time(minimum_time) else fail :bad_minimum_time,
+    minimum_time: parse_required_time(minimum_time) else fail :bad_minimum_time,
     ramp_rate: parse_ramp_rate(ramp_rate) else fail :bad_ramp_rate,
   }
 
   for condition, value in conditions {
     match condition {
       :below => step.below = parse_gravity(value) else fail :bad_below
-      :steady => step.steady = parse_minimum_time(value) else fail :bad_steady
-      :rest => step.rest = parse_minimum_time(value) else fail :bad_rest
+      :steady => step.steady = parse_required_time(value) else fail :bad_steady
+      :rest => step.rest = parse_required_time(value) else fail :bad_rest
     }
   }
 
@@ -106,6 +106,8 @@ fn split_conditions(fields: [Str]) -> Map<Condition, Text> fails Mistake {
 
 fn parse_tolerance(word: Str) -> Tolerance? { Tolerance.of(try SpecificGravity.read(word)) }
 
-fn parse_minimum_time(word: Str) -> MinimumTime? { MinimumTime.of(try time.parse_duration(word)) }
+fn parse_required_time(word: Str) -> RequiredTime? {
+  RequiredTime.of(try time.parse_duration(word))
+}
 
 fn parse_ramp_rate(word: Str) -> RampRate? { RampRate.of(try units.Celsius.read(word)) }

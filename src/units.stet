@@ -20,7 +20,9 @@ pub type Tolerance = SpecificGravity where 0 <= it <= 0.7
 
 pub type Sequence = Int where it >= 0
 pub type StepNumber = Int where it >= 1  // As STATUS shows it.
-pub type MinimumTime = Duration where it >= 0s
+
+// How long a step needs something to last: its minimum time, its `steady` or its `rest`.
+pub type RequiredTime = Duration where it >= 0s
 
 // A time by the run clock, which counts only while the server is running.
 pub type Uptime = Duration where it >= 0s

@@ -1,5 +1,6 @@
-// Proves that a batch follows a step's conditions as the brewer would work them out, from every
-// reading that the step has had, whether or not it's still kept.
+// Proves that a step ends, at a reading or by NEXT, just as the brewer would work it out from every
+// reading that the step has had, whether or not it's still kept. Nothing here runs. The code for a
+// step's conditions is in batch.stet, steady.stet and rest.stet.
 import ./batch { Batch, Reading, ended_step, is_new, may_end_step, steps_done, took_reading }
 import ./history { Accepted, is_in_order }
 import ./rest { rested_time }
@@ -52,6 +53,8 @@ spec fn took_next(
     and every accepted in earlier { accepted.at <= now }
 }
 
+// ## Ending at a reading
+
 pub proof fn starts_from_zero(batch: Batch, name: Name, schedule: Schedule, now: Uptime) {
   require is_new(batch, name, schedule, now)
   claim sums_up(batch, [])
@@ -94,24 +97,6 @@ pub proof fn moves_on_exactly_when_due(
   }
 }
 
-// The brewer may end a step exactly when it could end if it had no conditions.
-pub proof fn brewer_skips_only_conditions(batch: Batch, history: [Accepted], now: Uptime) {
-  require sums_up(batch, history)
-  claim may_end_step(batch, now)
-    == (not batch.is_finished and may_end_without_conditions(batch, history, now))
-}
-
-// The next step's conditions then start from zero, and a finished batch's two times go on.
-pub proof fn carries_on_after_brewer(
-  before: Batch,
-  after: Batch,
-  history: [Accepted],
-  now: Uptime,
-) {
-  require sums_up(before, history), ended_step(before, after, now)
-  claim if after.is_finished { sums_up(after, history) } else { sums_up(after, []) }
-}
-
 // `loose` is `strict` with any of its conditions left out.
 spec fn has_fewer_conditions(loose: Step, strict: Step) -> Bool {
   loose == Step { ..strict, below: loose.below, steady: loose.steady, rest: loose.rest }
@@ -141,4 +126,24 @@ pub proof fn never_ends_a_step_sooner(
 
   moves_on_exactly_when_due(strict, strict_after, earlier, reading, now)
   moves_on_exactly_when_due(loose, loose_after, earlier, reading, now)
+}
+
+// ## Ending by NEXT
+
+// The brewer may end a step exactly when it could end if it had no conditions.
+pub proof fn brewer_skips_only_conditions(batch: Batch, history: [Accepted], now: Uptime) {
+  require sums_up(batch, history)
+  claim may_end_step(batch, now)
+    == (not batch.is_finished and may_end_without_conditions(batch, history, now))
+}
+
+// The next step's conditions then start from zero, and a finished batch's two times go on.
+pub proof fn carries_on_after_brewer(
+  before: Batch,
+  after: Batch,
+  history: [Accepted],
+  now: Uptime,
+) {
+  require sums_up(before, history), ended_step(before, after, now)
+  claim if after.is_finished { sums_up(after, history) } else { sums_up(after, []) }
 }
