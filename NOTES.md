@@ -21,9 +21,7 @@ None.
 **Steps**
 - A step's last three readings may be any distance apart. The reading that ends a step belongs to that step, and counts for nothing in the next.
 - A step doesn't wait for its target to reach the goal, so without `rest` it can end before the beer gets there. The next ramp starts from wherever the target has got to.
-- The last step ends by the same rule as the others. The batch is then `finished`, and goes on taking readings and holding that step's target until it's removed.
 - A step's time starts when the batch is loaded or moves on, even if its controller is silent.
-- Time doesn't count while the server is down.
 - The clock is saved at each accepted reading, at each `LOAD` or `NEXT` that gets `OK`, and every ten seconds, and reports show the saved time. So while the disk works, a report is up to ten seconds behind, and a restart adds up to that much to a step.
 
 **Targets**
@@ -48,5 +46,5 @@ None.
 - A `LOAD` gets the error of its leftmost bad step. Within a step, `bad_step` comes first, and then the leftmost bad value, be it a condition's or not.
 - Until some reading gets `RETRY`, a failing disk can make `STATUS` get `ERR try_later`. `READINGS` can get that afterward too.
 - When memory is short, `READINGS` waits up to a minute for room, and then gets `ERR try_later` and its connection is closed. It doesn't wait if the client has closed its sending side. `NEXT` and `REMOVE` still work when readings are refused for lack of memory.
-- The brewer may have 16 connections. One is closed after ten idle minutes, or after a line that isn't a command.
+- The brewer may have 16 connections. One is closed after ten idle minutes.
 - A shutdown waits for the changes that are being saved, so a slow disk delays it.

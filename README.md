@@ -1,42 +1,46 @@
 # Fermentation step controller
-A server that takes each batch of beer through its temperature schedule. Each fermenter's controller sends its readings over UDP, and gets back the temperature to hold. A batch moves to its next step once the step's minimum time has passed, its gravity is stable, and any conditions that you gave the step are met, or you overrule them with `NEXT`. Everything is saved before it's answered, so a power cut doesn't set a batch back.
+This is a server that takes each batch of beer through its temperature schedule, for a brewer who runs several fermenters.
 
-## Running it
+You give it a *schedule* for each batch, which is a list of *steps*, such as a primary rest, a free rise and a diacetyl rest. Each fermenter has a *controller*, which sends the server its temperature and gravity, and gets back the *target* temperature to hold. The server ramps that target toward the step's own, and moves the batch to its next step once the step's minimum time has passed and gravity has stopped falling. Everything is saved before it's answered, so a power cut doesn't set a batch back.
+
+This page shows [how to run a brew](#running-a-brew), and then describes [the protocol](#the-protocol), [how to look after the server](#looking-after-the-server), and [what's proved and what's only tested](#whats-proved-and-whats-only-tested). NOTES.md has the rules that must always hold, and some finer ones.
+
+## Running a brew
+Build the server and start it. It prints `ready`, and then keeps running, so **it needs a terminal of its own.**
+
     stet build
     tmp/main --listen 127.0.0.1:7700 --brewer-port 7701 --data data
 
-`--listen` is the controllers' UDP address. Give it your brewery network's address for real controllers, and keep it off the Internet, since there's no sign-in. The brewer's TCP port is open to this machine only.
+Controllers send their readings to the UDP address after `--listen`. You send your requests to the TCP port after `--brewer-port`, which is open to this machine only. Your batches are saved in the folder after `--data`. The first start creates that folder, and warns that it has no data yet.
 
-Rejected readings are logged to standard error. So is every step change and finish, once, even as the server is stopping. A kill, a power cut or a failing disk may lose that line though the step has changed, and so may a pipe that nothing reads.
-
-Then, in bash, load a schedule, play a controller, and ask where things stand:
+In a second terminal, paste this into bash. It loads a batch named pale for the controller fv1, plays that controller for three readings, and asks where things stand.
 
     exec 3<>/dev/tcp/127.0.0.1/7701 4<>/dev/udp/127.0.0.1/7700
-    echo 'LOAD pale fv1 0.001 18 primary,18,3d,0.5 rise,21,1d,0.25 diacetyl,22,2d,1' >&3; head -1 <&3
-    echo 'READING fv1 1 18.4 1.052' >&4; head -1 <&4
+    echo 'LOAD pale fv1 0.001 18 primary,18,0s,0.5 diacetyl,21,2d,1' >&3; head -1 <&3
+    echo 'READING fv1 1 18.4 1.013' >&4; head -1 <&4
+    echo 'READING fv1 2 18.2 1.012' >&4; head -1 <&4
+    echo 'READING fv1 3 18.1 1.012' >&4; head -1 <&4
     echo 'STATUS' >&3; head -2 <&3
 
-That prints:
+It prints this, though the two times that count up may have passed `0s` if you type the lines one by one.
 
     OK
     HOLD 1 18
+    HOLD 2 18
+    HOLD 3 18
     OK 1
-    pale controller=fv1 step=1/3 name=primary state=waiting_for_time elapsed=0s minimum=72h0m0s target=18 goal=18 readings=1 temperature=18.4 gravity=1.0520 silent=0s
+    pale controller=fv1 step=2/2 name=diacetyl state=waiting_for_time elapsed=0s minimum=48h0m0s target=18 goal=21 readings=3 temperature=18.1 gravity=1.0120 silent=0s
 
-### Your data folder
-**After the first start, always set `DATA_THERE=1`,** as in `DATA_THERE=1 tmp/main --listen …`. The server then refuses to start, with exit code 2, if its data folder is missing or empty. Without it, the server starts with no batches, and tells your controllers `IDLE`.
+The `LOAD` says that gravity counts as stable within a *tolerance* of 0.001, and that the target starts at 18 °C. Its first step, primary, holds 18 °C. A real one would have a minimum time such as `3d`, but this one has `0s`, so it ended as soon as three readings agreed. The batch is now at diacetyl, which ramps to 21 °C at 1 °C an hour, and lasts at least two days.
 
-A file that's been cut short after a crash is read up to the cut, with a line in the log, so the changes after the cut are lost. `DATA_THERE` doesn't prevent that. A cut that falls exactly between two changes can't be seen, and isn't logged. One inside the snapshot at the file's start is refused, with exit code 4.
+The last step ends as the others do. The batch is then `finished`, and goes on taking readings and holding that step's target. When the beer is done, `REMOVE pale` frees its controller for the next batch.
 
-### Upgrading
-Before you upgrade, stop the server with SIGTERM. After a crash, start the old build once first, since a new one won't replay another build's commands. Copy the data folder if you may want to go back, since a build without `NEXT batch step` refuses one that this build has written.
+Press Ctrl-C in the first terminal to stop the server. When you start it again, the batch carries on where it was, since time doesn't count while the server is down.
 
-Those earlier builds could fail to save a snapshot when their batches were nearly full, even at SIGTERM. This build then exits with 2, saying "another build stopped without a snapshot", and starting the old one again doesn't help. To open such a folder, copy it, and start this build once with `DATA_NEW_RULES=1`. That's safe here, since it gives their commands the same results. Stop it with SIGTERM, and leave the setting out from then on.
-
-### Memory
-**Give the server 1 GB.** Its limit is the machine's memory, unless you set one, as in `STET_MEMORY=1G`. As measured, 64 full batches take about 330 MB, or 5 MB each. That rose to 470 MB while a snapshot was saved, and to 540 MB with 16 `READINGS` at once or while reading an earlier build's snapshot.
-
-With less, it keeps running and can still be upgraded. But once its batches take 70% of the limit, readings get `RETRY` and loads get `ERR try_later`, until you remove a batch or give it more. With 256 MB, that's at about 35 full batches.
+For a real brew, there are three more things to do.
+- Give `--listen` your brewery network's address. Keep it off the Internet, since there's no sign-in.
+- Give your steps [conditions](#conditions), so that they wait for the beer even if your controller reports often.
+- After the first start, [set `DATA_THERE=1`](#your-data-folder).
 
 ## The protocol
 Temperatures are in °C, from -50 to 150, and gravity is specific gravity, from 0.8 to 1.5. Both may have up to four decimal places. A name is 1 to 32 letters, digits, `-` or `_`.
@@ -55,22 +59,48 @@ A controller sends `READING controller sequence temperature gravity`, in at most
 Replies can be reordered too, so a controller should ignore one that isn't for its latest reading.
 
 ### The brewer, over TCP
-A request is a line of up to 4,096 bytes. The reply is `OK`, or `OK n` and then n lines, or `ERR` and a reason. After `ERR outcome_unknown` or no reply, check with `STATUS` whether the change was made.
+A request is a line of up to 4,096 bytes. The reply is `OK`, or `OK n` and then n lines, or `ERR` and a reason.
 
 | Request | What it does |
 |-|-|
-| `LOAD batch controller tolerance start step…` | Starts a batch, with its target at `start`. Each step is `name,target,minimum time,ramp rate`, and then any conditions. A time is written as `90m`, `36h` or `3d`, and a rate is in °C per hour, above 0 and up to 200. The tolerance is from 0 to 0.7. |
+| `LOAD batch controller tolerance start step…` | Starts a batch, with its target at `start`. See [Loading a batch](#loading-a-batch). |
 | `STATUS` | Lists the batches. `state` is `finished`, or names the first thing unmet: `waiting_for_time`, `waiting_for_readings`, `waiting_for_gravity`, `waiting_for_below`, `waiting_for_steady` or `waiting_for_rest`. With nothing unmet it's `waiting_for_readings`, since it takes a reading to move on by itself. `target` is what the controller is told, `goal` is the step's target, and `silent` is the time since the last reading. |
 | `READINGS batch` | Lists the batch's readings, oldest first, each with its sequence and the batch's age at the time. |
 | `NEXT batch step` | Ends that step of the batch now, without waiting for its conditions. Plain `NEXT batch` ends whichever step it's at. See [Moving on by hand](#moving-on-by-hand). |
 | `REMOVE batch` | Deletes the batch and its readings, and frees its controller. |
 
-The server holds 64 batches, each with its latest 100,000 readings. NOTES.md has the finer rules.
+Besides the reasons that `LOAD` and `NEXT` have of their own, a request can get these.
 
-### When readings aren't being saved
-From when any reading gets `RETRY`, until one gets `HOLD` or the server restarts, every line of `STATUS` ends with one more field, `saving=failed`. Your schedules may have stopped, so look in the log for the cause, such as a full disk or too little memory.
+| Reason | Meaning |
+|-|-|
+| `unknown_command` | The line isn't one of those requests. The connection is then closed. |
+| `line_too_long` | The line is over 4,096 bytes. The connection is then closed. |
+| `bad_arguments` | The request has too few words, or too many. |
+| `bad_name` | A name is malformed. |
+| `no_such_batch` | No batch has that name. |
+| `try_later` | Nothing was done, as when the disk is full or memory is short. |
+| `outcome_unknown` | The change may have been made. After this or no reply, check with `STATUS`. |
 
-The lines then show what was last known to be saved. **Their times may be out of date, and a restart loses the time that wasn't saved.** A change that got `RETRY` or `ERR outcome_unknown` may not show, and yet take effect once the disk works.
+### Loading a batch
+The server holds 64 batches, each with its latest 100,000 readings. In `LOAD batch controller tolerance start step…`, each step is written as `name,target,minimum time,ramp rate`, and then any conditions. A time is written as `90m`, `36h` or `3d`, and a rate is in °C per hour.
+
+A step ends at a reading, once its minimum time has passed, its own last three readings are within the tolerance of one another, and any conditions are met.
+
+A `LOAD` that's refused loads nothing. A mistake in the line is reported first, and otherwise it gets the first of the last three reasons that applies.
+
+| Reason | Meaning |
+|-|-|
+| `bad_arguments` | A word is missing, or there's no step. |
+| `bad_name` | The name of the batch, the controller or a step is malformed. |
+| `bad_tolerance` | The tolerance isn't a number from 0 to 0.7. |
+| `bad_temperature` | `start` or a step's target isn't a temperature from -50 to 150. |
+| `bad_step` | A step lacks one of its four parts, or has a condition that's unknown, repeated or without `=`. |
+| `bad_minimum_time` | A step's minimum time is negative, or isn't written as a time. |
+| `bad_ramp_rate` | A step's ramp rate isn't a number above 0 and up to 200. |
+| `bad_below`, `bad_steady`, `bad_rest` | That condition's value is unreadable or out of range. |
+| `name_taken` | Another batch has that name. |
+| `controller_in_use` | That controller has a batch already, even if it's a finished one. |
+| `too_many_batches` | The server has 64 batches already. |
 
 ### Conditions
 With frequent readings, the last three nearly always agree. To make a step wait for the beer, give it up to three conditions after its ramp rate, in any order:
@@ -89,14 +119,16 @@ Unless you send `NEXT`, a step ends at the first accepted reading at which its m
 
 A batch's line in `STATUS` ends with a field for each condition of its current step, as in `below=1.0150 steady=20h0m0s/48h0m0s rest=0s/3h0m0s`. Each pair is the time so far and the time needed.
 
-Times are written as a minimum time is, and the gravity as a reading's is. An unknown or repeated condition, or one without `=`, gets `ERR bad_step`. A bad value gets `ERR bad_below`, `ERR bad_steady` or `ERR bad_rest`. Nothing is loaded then.
+Times are written as a minimum time is, and the gravity as a reading's is.
 
 ### Moving on by hand
 If a beer will never meet a step's `below`, `steady` or `rest`, send `NEXT batch step`, with the step's number as `STATUS` shows it. So for `step=1/3`, send `NEXT pale 1`. The next step starts at that moment, with no time and no readings of its own, and its ramp starts from the target in force. At the last step, the batch finishes. It keeps its readings, and its controller keeps its last sequence number. The change is logged as usual, with `by=brewer`.
 
 **Always name the step.** A `NEXT` that names one never ends any other, so it's safe to send again. Plain `NEXT batch` ends whichever step the batch is at, so sent twice it can skip a rest, and there's no way back.
 
-**`NEXT` only skips those three conditions.** The step still needs its minimum time, and three readings of its own that agree. A `NEXT` that's refused changes nothing, and gets the first of these reasons that applies:
+**`NEXT` only skips those three conditions.** The step still needs its minimum time, and three readings of its own that agree. So if its controller dies before those readings, or you mistyped its minimum time, the batch stays stuck until you remove it.
+
+A `NEXT` that's refused changes nothing, and gets the first of these reasons that applies:
 
 | Reason | Meaning |
 |-|-|
@@ -111,7 +143,44 @@ If a beer will never meet a step's `below`, `steady` or `rest`, send `NEXT batch
 
 As with any change, `ERR try_later` means that it wasn't made, as when the disk is full. After `ERR outcome_unknown` or no reply, send the same `NEXT batch step` again. If the step has ended, that gets `wrong_step` or `finished`.
 
-## What's proved
+## Looking after the server
+### The log
+The server logs each load, removal and rejected reading to standard error. It also logs every step change and finish, once, even as the server is stopping. A kill, a power cut or a failing disk may lose that line though the step has changed, and so may a pipe that nothing reads.
+
+### Your data folder
+**After the first start, always set `DATA_THERE=1`,** as in `DATA_THERE=1 tmp/main --listen …`. The server then refuses to start, with exit code 2, if its data folder is missing or empty. Without it, the server starts with no batches, and tells your controllers `IDLE`.
+
+The folder holds a *snapshot* of all the batches, which is saved from time to time and at a shutdown, and the changes since. A file that's been cut short after a crash is read up to the cut, with a line in the log, so the changes after the cut are lost. `DATA_THERE` doesn't prevent that. A cut that falls exactly between two changes can't be seen, and isn't logged. One inside the snapshot at the file's start is refused, with exit code 4.
+
+### When readings aren't being saved
+From when any reading gets `RETRY`, until one gets `HOLD` or the server restarts, every line of `STATUS` ends with one more field, `saving=failed`. Your schedules may have stopped, so look in the log for the cause, such as a full disk or too little memory.
+
+The lines then show what was last known to be saved. **Their times may be out of date, and a restart loses the time that wasn't saved.** A change that got `RETRY` or `ERR outcome_unknown` may not show, and yet take effect once the disk works.
+
+### Memory
+**Give the server 1 GB.** Its limit is the machine's memory, unless you set one, as in `STET_MEMORY=1G`. As measured, 64 full batches take about 330 MB, or 5 MB each. That rose to 470 MB while a snapshot was saved, and to 540 MB with 16 `READINGS` at once or while reading an earlier build's snapshot.
+
+With less, it keeps running and can still be upgraded. But once its batches take 70% of the limit, readings get `RETRY` and loads get `ERR try_later`, until you remove a batch or give it more. With 256 MB, that's at about 35 full batches.
+
+### Upgrading
+Before you upgrade, stop the server with SIGTERM. After a crash, start the old build once first, since a new one won't replay another build's commands. Copy the data folder if you may want to go back, since a build without `NEXT batch step` refuses one that this build has written.
+
+The builds without `NEXT batch step` could fail to save a snapshot when their batches were nearly full, even at SIGTERM. This build then exits with 2, saying "another build stopped without a snapshot", and starting the old one again doesn't help. To open such a folder, copy it, and start this build once with `DATA_NEW_RULES=1`. That's safe here, since it gives their commands the same results. Stop it with SIGTERM, and leave the setting out from then on.
+
+## What's proved and what's only tested
+A rule that's *proved* has been checked by the compiler for every possible input. One that's *tested* has been tried on many. `stet prove` checks the proofs, and `stet test --scripts` runs the tests.
+
+**In short, the rules that change your batches are proved.**
+- A batch never leaves a step before its minimum time has passed, or while its last three readings disagree. It also waits for the step's conditions, unless you send `NEXT`.
+- During a step, the target moves no faster than that step's ramp rate, to within 0.0001 °C. It always stays within the schedule's temperatures.
+- A repeated or late reading changes nothing.
+- Nothing that's done to one batch changes another's step, target or readings.
+
+**The code around those rules is mostly only tested.** It reads each request, keeps the time, and writes the reply and the log. It's also only tested that your batches come back after a restart, a power cut or an upgrade, and that the server copes with too little memory or a failing disk.
+
+The rest of this page gives the details.
+
+## What's proved, in detail
 The server turns each reading, `LOAD`, `REMOVE` and `NEXT` into a *command*, stamped with its running time. The rules below are proved of what those commands do to your batches.
 
 **The code around the commands is mostly only tested:** parsing a request, keeping the time, handing over the right command, and sending the right reply. [Replies](#replies) has the parts of it that are proved.
@@ -157,7 +226,7 @@ Each of these rules is proved only in part.
 - No datagram loads or removes a batch, or acts as `NEXT`. It's proved that the code for datagrams never calls the brewer's three functions for those jobs.
 
 ### Restarts
-A restart reads a *snapshot* of all the batches, and runs the commands that were saved after it. **The restart as a whole is only tested.** These parts are proved:
+A restart reads a snapshot of all the batches, and runs the commands that were saved after it. **The restart as a whole is only tested.** These parts are proved:
 - A snapshot is saved as rows. Each row's bytes read back as they were written, and the rows put back every step, condition, time, target, reading and last number as it was. Getting those bytes to the disk and back is only tested.
 - A saved command reads back as the same command, with its time, and has the same result when it's run again.
 - Stet's server/state_machine has its own proof that a command is saved before it's answered, and is run again at a restart.
@@ -169,18 +238,19 @@ No input crashes the code that parses a request or a datagram, runs a command, l
 - The range of each number and the spelling of each name, as a request or a datagram is read.
 - That a snapshot keeps the rules on its types when it's read, such as the target's range and that no two batches share a name.
 
-## What's only tested
+## What's only tested, in detail
 - That steps, conditions, elapsed, steady and rested times, targets and readings are the same after a shutdown, a kill, a power cut or an upgrade, and that nothing answered is lost when the disk fails. That's tested on a simulated machine. The built server is also killed and shut down with a full batch in it, and has to give the same `STATUS`, times included, and the same readings.
 - That a `NEXT` that got `OK` stands after a shutdown, a kill or a power cut.
 - That `DATA_THERE=1` refuses a missing folder, and that a file is read up to a cut.
 - That each step change and finish is logged once, whenever SIGTERM comes.
-- That a data folder from before steps had conditions, or from before `NEXT`, opens, and its batches carry on. One that an earlier build left without a snapshot opens with `DATA_NEW_RULES=1`.
-- That a server which has run out of memory keeps answering, and saves a snapshot at SIGTERM. slow/full_server.py, which is run by hand, also fills 64 batches in 1 GB and opens them with another build.
+- That the data folders of earlier builds open, back to one from before steps had conditions, and that their batches carry on. One that an earlier build left without a snapshot opens with `DATA_NEW_RULES=1`.
+- That a server which has run out of memory keeps answering, still takes `NEXT` and `REMOVE`, and saves a snapshot at SIGTERM. slow/full_server.py, which is run by hand, also fills 64 batches in 1 GB and opens them with another build.
 - That a condition on one step doesn't make a later step end sooner.
 - That the clock counts running time, carries on from its saved time, and ignores outages and changes of date.
 - That requests are parsed correctly and become the right command, which reason a refused `LOAD` or `NEXT` gives, that a command's result is passed on as it is, how a target is written out, that the right reply is sent, and what the logs say.
 - What `STATUS` and `READINGS` say. Whole `STATUS` lines are compared with a plain model after every command, on schedules of up to twelve steps.
 - That `STATUS` is answered, with `saving=failed`, while the disk is full or its syncs fail.
-- The limits on the brewer's connections.
-- Several `NEXT`s at once, and one at the same time as a reading.
-- Several controllers on a network that loses, repeats and delays packets, and a flood of stray ones.
+- That the limits on the brewer's connections hold.
+- That several `NEXT`s at once, or one at the same time as a reading, end only one step.
+- That several controllers get through their schedules on a network that loses, repeats and delays packets, and that one is still answered after a flood of stray ones.
+- That the example at the top of this page runs as shown.
